@@ -1,0 +1,14 @@
+# Notes
+
+## Open questions about the spec
+- **What does a user with zero usage and a zero limit pack as?** The spec says both that a zero limit with "any usage" is over, and that zero usage is exactly zero. We read "any usage" as usage above zero, so this user packs as zero. They have exceeded nothing, and no scan for users who are over or near a limit lists them.
+- **Is a user who is exactly at their limit over it?** We say no, since the spec speaks of limits that are exceeded. A scan for 100% or more lists them.
+- **How close is "near"?** The spec doesn't say, so the caller gives a share of the limit with each scan.
+
+## Rules that must always hold
+1. A packed ratio is never below the true ratio, so nobody who is over a limit appears to be under it.
+2. A user with a zero limit and any usage packs as over.
+3. A user with zero usage packs as exactly zero.
+4. A scan misses nobody who is over their limit, or as near to it as I asked.
+5. A scan that reads two records at a time lists exactly the users that a one-at-a-time scan lists, in the same order.
+6. A scan never touches the heap.
