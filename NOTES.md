@@ -12,3 +12,6 @@
 4. A scan misses nobody who is over their limit, or as near to it as I asked.
 5. A scan that reads two records at a time lists exactly the users that a one-at-a-time scan lists, in the same order.
 6. A scan never touches the heap.
+
+## Other rules
+- Usage and limits are whole numbers from 0 to 2^64 - 1, in the same unit.

@@ -1,0 +1,65 @@
+// A usage-to-limit ratio in 16 bits, rounded upward.
+
+must not panic
+
+import half { F16 }
+
+// Every finite F16 is a whole number of steps of 2^-24, so packing needs only integers. Dividing
+// floats would round to the nearest, and could hide the last unit of a large usage.
+const steps_in_one = 1 << 24
+const largest_finite = 65_504
+const one_bits: u16 = 0x3c00
+const infinity_bits: u16 = 0x7c00
+
+// One user's record. It's never negative or a NaN, so records are ordered as their bits are.
+pub type Ratio { pub readonly value: F16 } where value.bits() <= infinity_bits
+
+Ratio is Equal
+
+// Returns the smallest F16 that isn't below usage / limit. That's zero if there's no usage, and
+// otherwise infinity if the limit is zero or the ratio is above 65,504.
+pub fn Ratio.pack(usage: u64, limit: u64) -> Ratio {
+  claim result.covers(usage, limit)
+  claim every other: Ratio {
+    if other.covers(usage, limit) { result.bits() <= other.bits() }
+  }
+
+  claim result.is_over() == (usage > limit)
+  claim (result.bits() == 0) == (usage == 0)
+  claim if limit == 0 and usage > 0 { result.bits() == infinity_bits }
+
+  Ratio { value: F16.from_bits(packed_bits(usage, limit)) }
+}
+
+// Whether the usage was above the limit. This is exact, since 1 is an F16.
+pub fn Ratio.is_over(self) -> Bool { @bits() > one_bits }
+
+pub fn Ratio.bits(self) -> u16 { @value.bits() }
+
+fn packed_bits(usage: u64, limit: u64) -> u16 {
+  if usage == 0 { return 0 }
+  if i128(usage) > i128(limit) * largest_finite { return infinity_bits }
+  round_up_steps(Int((i128(usage) * steps_in_one + limit - 1) / limit))
+}
+
+// Returns the bits of the smallest F16 that is at least this many steps.
+fn round_up_steps(steps: Int) -> u16 {
+  require 0 <= steps <= largest_finite * steps_in_one
+
+  // An F16 keeps 11 bits. Adding them carries the leading one into the exponent, which is also
+  // right for a subnormal, which has none, and for a number that rounds up to a power of two.
+  dropped = max(u64(steps).bit_width() - 11, 0)
+  kept = (steps + (1 << dropped) - 1) >> dropped
+  u16(dropped * 1024 + kept)
+}
+
+// Whether this record is at least usage / limit, in exact arithmetic.
+pub spec fn Ratio.covers(self, usage: Int, limit: Int) -> Bool {
+  @bits() == infinity_bits or steps_of(@bits()) * limit >= usage * steps_in_one
+}
+
+// The value of a finite F16 that isn't negative, in steps, as IEEE 754 defines it.
+pub spec fn steps_of(bits: u16) -> Int {
+  (exponent, fraction) = (Int(bits) / 1024, Int(bits) % 1024)
+  if exponent == 0 { fraction } else { (1024 + fraction) << (exponent - 1) }
+}

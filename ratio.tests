@@ -1,0 +1,67 @@
+const most = u64.max_value()
+
+fn packed(usage: u64, limit: u64) -> F32 { Ratio.pack(usage, limit).value.to_f32() }
+
+// The value of a finite F16 in steps, according to std and not to this package.
+fn float_steps(bits: Int) -> i128 {
+  (F64(F16.from_bits(u16(bits)).to_f32()) * 16_777_216.0).to_int() else panic("it's finite")
+}
+
+// Searches all the F16s for the first that isn't below the ratio.
+fn model_bits(usage: u64, limit: u64) -> Int {
+  var low = 0, high = 0x7c00
+  while low < high {
+    middle = (low + high) / 2
+    if float_steps(middle) * limit >= i128(usage) * 16_777_216 {
+      high = middle
+    } else {
+      low = middle + 1
+    }
+  }
+
+  low
+}
+
+test "a ratio that an F16 can hold is kept, and any other is rounded upward" {
+  expect packed(1, 2) == 0.5
+  expect packed(7, 7) == 1.0
+  expect packed(65_504, 1) == 65_504.0
+  expect packed(1, 3) == 1366.0 / 4096.0  // The nearest is 1365 / 4096.
+  expect packed(2049, 1) == 2050.0
+}
+
+test "zero usage packs as exactly zero" { expect Ratio.pack(0, each(0, 1, most)).bits() == 0 }
+
+test "any usage of a zero limit packs as over" {
+  record = Ratio.pack(each(1, 1000, most), 0)
+  expect record.is_over() and record.value.to_f32() == F32.infinity()
+}
+
+test "the extreme ratios round upward too" {
+  expect Ratio.pack(1, most).bits() == 1
+  expect packed(65_504_001, 1000) == F32.infinity()
+  expect packed(most, 1) == F32.infinity()
+}
+
+test "one unit over is over, even where a float couldn't tell" {
+  limit: u64 = each(1, 2048, 1 << 24, 1 << 53, u64(1) << 63, most - 1)
+  expect Ratio.pack(limit + 1, limit).is_over()
+  expect not Ratio.pack(limit, limit).is_over()
+  expect not Ratio.pack(limit - 1, limit).is_over()
+}
+
+test "every F16 packs as itself, and a little more packs as the next one" {
+  scale: u64 = each(1, 3, (1 << 24) - 1)
+  limit = scale << 24
+  for bits in 0..0x7c00 {
+    usage = u64(float_steps(bits)) * scale
+    expect Ratio.pack(usage, limit).bits() == bits
+    expect Ratio.pack(usage + 1, limit).bits() == bits + 1
+  }
+}
+
+// The shifts spread the ratios over every exponent.
+test "packing agrees with a search of all the F16s" (a: u64, b: u64, a_shift: u8, b_shift: u8) {
+  (usage, limit) = (a >> Int(a_shift % 64), b >> Int(b_shift % 64))
+  expect Ratio.pack(usage, limit).bits() == model_bits(usage, limit)
+}
