@@ -15,3 +15,4 @@
 
 ## Other rules
 - Usage and limits are whole numbers from 0 to 2^64 - 1, in the same unit.
+- A share's `whole` can't be zero. Passing zero is the caller's bug, and panics.

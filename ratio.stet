@@ -28,13 +28,35 @@ pub fn Ratio.pack(usage: u64, limit: u64) -> Ratio {
   claim (result.bits() == 0) == (usage == 0)
   claim if limit == 0 and usage > 0 { result.bits() == infinity_bits }
 
-  Ratio { value: F16.from_bits(packed_bits(usage, limit)) }
+  with_bits(packed_bits(usage, limit))
 }
 
 // Whether the usage was above the limit. This is exact, since 1 is an F16.
 pub fn Ratio.is_over(self) -> Bool { @bits() > one_bits }
 
 pub fn Ratio.bits(self) -> u16 { @value.bits() }
+
+// Says which users a scan lists: those whose records are this one or higher.
+pub type Threshold { pub readonly lowest: Ratio }
+
+// Matches exactly the users whose usage is above their limit.
+pub fn Threshold.over_limit() -> Threshold { Threshold { lowest: with_bits(one_bits + 1) } }
+
+// Matches every user who has used at least part / whole of their limit, as in `at_least(90, 100)`.
+// It also matches those who are so slightly below that share that they pack the same as it does.
+pub fn Threshold.at_least(part: u64, whole: u64) -> Threshold {
+  require whole > 0
+
+  Threshold { lowest: Ratio.pack(part, whole) }
+}
+
+pub fn Threshold.matches(self, record: Ratio) -> Bool { record.bits() >= @lowest.bits() }
+
+pub fn with_bits(bits: u16) -> Ratio {
+  require bits <= infinity_bits
+
+  Ratio { value: F16.from_bits(bits) }
+}
 
 fn packed_bits(usage: u64, limit: u64) -> u16 {
   if usage == 0 { return 0 }

@@ -65,3 +65,28 @@ test "packing agrees with a search of all the F16s" (a: u64, b: u64, a_shift: u8
   (usage, limit) = (a >> Int(a_shift % 64), b >> Int(b_shift % 64))
   expect Ratio.pack(usage, limit).bits() == model_bits(usage, limit)
 }
+
+test "the over-limit threshold leaves out a user who is exactly at the limit" {
+  over = Threshold.over_limit()
+  expect over.matches(Ratio.pack(most, most - 1)) and over.matches(Ratio.pack(1, 0))
+  expect not over.matches(Ratio.pack(most, most)) and not over.matches(Ratio.pack(0, 0))
+}
+
+test "a share matches the users at it or above it, and those who pack the same" {
+  near = Threshold.at_least(90, 100)
+  expect near.matches(Ratio.pack(each(9000, 9001, 10_000, most), 10_000))
+  expect near.matches(Ratio.pack(1, 0))
+  expect near.matches(Ratio.pack(89_991, 100_000))
+  expect not near.matches(Ratio.pack(89_990, 100_000))
+  expect not near.matches(Ratio.pack(0, 0))
+}
+
+test "a share of zero matches everyone" {
+  expect Threshold.at_least(0, 1).matches(Ratio.pack(0, each(0, 5)))
+}
+
+test "a share above the largest F16 matches whoever packs as infinity" {
+  far_over = Threshold.at_least(100_000, 1)
+  expect far_over.matches(Ratio.pack(100_000, 1)) and far_over.matches(Ratio.pack(65_505, 1))
+  expect not far_over.matches(Ratio.pack(65_504, 1))
+}

@@ -5,3 +5,4 @@ pub module
 import ./ratio
 
 pub type Ratio = ratio.Ratio
+pub type Threshold = ratio.Threshold
