@@ -16,3 +16,5 @@
 ## Other rules
 - Usage and limits are whole numbers from 0 to 2^64 - 1, in the same unit.
 - A share's `whole` can't be zero. Passing zero is the caller's bug, and panics.
+- A scan's buffer needs room for at least one user, and its start can't be past the end of the records. Either mistake panics.
+- A scan whose buffer fills up stops at the first user who doesn't fit, and leaves the unused part of a buffer as it was.

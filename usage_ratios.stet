@@ -3,6 +3,21 @@
 pub module
 
 import ./ratio
+import ./scans
 
 pub type Ratio = ratio.Ratio
 pub type Threshold = ratio.Threshold
+pub type Batch = scans.Batch
+
+// Writes the users whose records match to `found`, in increasing order, starting with the user
+// `from`. It stops early if they don't all fit, so call it again from the batch's `next` until
+// that's `records.size`.
+pub fn scan(records: [Ratio], threshold: Threshold, from: Size, edit found: [Size]) -> Batch {
+  require from <= records.size, found.size > 0
+
+  claim same as scans.scan_singly
+  claim never allocates
+  claim never frees
+
+  scans.scan_singly(records, threshold, from, edit found)
+}
