@@ -2,6 +2,8 @@
 
 must not panic
 
+import half { F16Pair }
+
 import ./ratio { Ratio, Threshold }
 
 // One call's part of a scan. The call wrote `count` users to the start of its buffer, and the scan
@@ -36,6 +38,51 @@ pub fn scan_singly(
   }
 
   Batch { count, next: records.size }
+}
+
+// Reads two records at a time, and tests both with one addition.
+pub fn scan_pairs(records: [Ratio], threshold: Threshold, from: Size, edit found: [Size]) -> Batch {
+  require from <= records.size, found.size > 0
+
+  tested claim same as scan_singly
+  claim never allocates
+  claim never frees
+
+  var count: Size = 0, at = from
+  while at + 2 <= records.size {
+    flags = pair_flags(F16Pair.of(records[at].value, records[at + 1].value), threshold)
+    if (flags & first_flag) != 0 {
+      if count == found.size { return Batch { count, next: at } }
+      found[count] = at
+      count += 1
+    }
+
+    if (flags & second_flag) != 0 {
+      if count == found.size { return Batch { count, next: at + 1 } }
+      found[count] = at + 1
+      count += 1
+    }
+
+    at += 2
+  }
+
+  if at < records.size and threshold.matches(records[at]) {
+    if count == found.size { return Batch { count, next: at } }
+    found[count] = at
+    count += 1
+  }
+
+  Batch { count, next: records.size }
+}
+
+const first_flag: u32 = 0x8000
+const second_flag: u32 = 0x8000_0000
+
+// Returns a flag for each record of a pair that matches. A record's sign bit is clear, so adding
+// what the threshold lacks of 0x8000 sets that bit just when the record matches, and never carries.
+inline fn pair_flags(pair: F16Pair, threshold: Threshold) -> u32 {
+  lack = (first_flag - threshold.lowest.bits()) * 0x1_0001
+  (pair.bits() +% lack) & (first_flag | second_flag)
 }
 
 // The users in from..to whose records match, in increasing order.

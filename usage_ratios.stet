@@ -19,5 +19,5 @@ pub fn scan(records: [Ratio], threshold: Threshold, from: Size, edit found: [Siz
   claim never allocates
   claim never frees
 
-  scans.scan_singly(records, threshold, from, edit found)
+  scans.scan_pairs(records, threshold, from, edit found)
 }
