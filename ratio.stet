@@ -11,8 +11,9 @@ const largest_finite = 65_504
 const one_bits: u16 = 0x3c00
 const infinity_bits: u16 = 0x7c00
 
-// One user's record. It's never negative or a NaN, so records are ordered as their bits are.
-pub type Ratio { pub readonly value: F16 } where value.bits() <= infinity_bits
+// One user's record, which is an F16. It's never negative or a NaN, so records are ordered as their
+// bits are. It holds the bits, since a loop over records that hold an F16 isn't vectorized.
+pub type Ratio { half_bits: u16 } where half_bits <= infinity_bits
 
 Ratio is Equal
 
@@ -34,7 +35,9 @@ pub fn Ratio.pack(usage: u64, limit: u64) -> Ratio {
 // Whether the usage was above the limit. This is exact, since 1 is an F16.
 pub fn Ratio.is_over(self) -> Bool { @bits() > one_bits }
 
-pub fn Ratio.bits(self) -> u16 { @value.bits() }
+pub fn Ratio.to_f16(self) -> F16 { F16.from_bits(@half_bits) }
+
+pub fn Ratio.bits(self) -> u16 { @half_bits }
 
 // Says which users a scan lists: those whose records are this one or higher.
 pub type Threshold { pub readonly lowest: Ratio }
@@ -55,7 +58,7 @@ pub fn Threshold.matches(self, record: Ratio) -> Bool { record.bits() >= @lowest
 pub fn with_bits(bits: u16) -> Ratio {
   require bits <= infinity_bits
 
-  Ratio { value: F16.from_bits(bits) }
+  Ratio { half_bits: bits }
 }
 
 fn packed_bits(usage: u64, limit: u64) -> u16 {

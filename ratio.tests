@@ -1,6 +1,6 @@
 const most = u64.max_value()
 
-fn packed(usage: u64, limit: u64) -> F32 { Ratio.pack(usage, limit).value.to_f32() }
+fn packed(usage: u64, limit: u64) -> F32 { Ratio.pack(usage, limit).to_f16().to_f32() }
 
 // The value of a finite F16 in steps, according to std and not to this package.
 fn float_steps(bits: Int) -> i128 {
@@ -34,7 +34,7 @@ test "zero usage packs as exactly zero" { expect Ratio.pack(0, each(0, 1, most))
 
 test "any usage of a zero limit packs as over" {
   record = Ratio.pack(each(1, 1000, most), 0)
-  expect record.is_over() and record.value.to_f32() == F32.infinity()
+  expect record.is_over() and record.to_f16().to_f32() == F32.infinity()
 }
 
 test "the extreme ratios round upward too" {

@@ -50,7 +50,7 @@ pub fn scan_pairs(records: [Ratio], threshold: Threshold, from: Size, edit found
 
   var count: Size = 0, at = from
   while at + 2 <= records.size {
-    flags = pair_flags(F16Pair.of(records[at].value, records[at + 1].value), threshold)
+    flags = pair_flags(F16Pair.of(records[at].to_f16(), records[at + 1].to_f16()), threshold)
     if (flags & first_flag) != 0 {
       if count == found.size { return Batch { count, next: at } }
       found[count] = at
