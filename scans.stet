@@ -3,6 +3,7 @@
 must not panic
 
 import half { F16Pair }
+import masks
 
 import ./ratio { Ratio, Threshold }
 
@@ -83,6 +84,54 @@ const second_flag: u32 = 0x8000_0000
 inline fn pair_flags(pair: F16Pair, threshold: Threshold) -> u32 {
   lack = (first_flag - threshold.lowest.bits()) * 0x1_0001
   (pair.bits() +% lack) & (first_flag | second_flag)
+}
+
+// Tests 64 records at a time with vector instructions, and then visits only those that match.
+pub simd fn scan_blocks(
+  records: [Ratio],
+  threshold: Threshold,
+  from: Size,
+  edit found: [Size],
+) -> Batch {
+  require from <= records.size, found.size > 0
+
+  tested claim same as scan_singly
+  claim never allocates
+  claim never frees
+
+  var count: Size = 0, at = from
+  while at < records.size {
+    var unlisted = block_mask(records, threshold, at)
+    while unlisted != 0 {
+      user = at + masks.first_set_bit(unlisted)
+      if count == found.size { return Batch { count, next: user } }
+      found[count] = user
+      count += 1
+      unlisted = masks.clear_first_set_bit(unlisted)
+    }
+
+    at = min(at + 64, records.size)
+  }
+
+  Batch { count, next: records.size }
+}
+
+// Returns a mask whose bit k is set if there's a user at + k, and their record matches.
+inline fn block_mask(records: [Ratio], threshold: Threshold, at: Size) -> u64 {
+  if at + 64 <= records.size {
+    // Two masks of 32 compile to fewer instructions than one of 64.
+    block = records[at..at + 64]
+    low = masks.bitmask_x32(k => threshold.matches(block[k]))
+    high = masks.bitmask_x32(k => threshold.matches(block[32 + k]))
+    return u64(low) | (u64(high) << 32)
+  }
+
+  var mask: u64 = 0
+  for k in 0..records.size - at {
+    mask |= if threshold.matches(records[at + k]) { u64(1) << k } else { 0 }
+  }
+
+  mask
 }
 
 // The users in from..to whose records match, in increasing order.

@@ -7,10 +7,11 @@ fn edge_records(threshold: Threshold) -> List<Ratio> {
 }
 
 fn expect_same_scans(records: [Ratio], threshold: Threshold, from: Size, room: Size) {
-  var single = List<Size>.filled(room, 999), paired = List<Size>.filled(room, 999)
+  var single = List<Size>.filled(room, 999), paired = copy single, blocked = copy single
   batch = scan_singly(records, threshold, from, edit single)
   expect scan_pairs(records, threshold, from, edit paired) == batch
-  expect paired == single
+  expect scan_blocks(records, threshold, from, edit blocked) == batch
+  expect paired == single and blocked == single
 }
 
 test "the two records of a pair don't affect each other" {
@@ -26,4 +27,23 @@ test "the scans agree from any start and with any room" (picks: [u8], start: u8,
   edges = edge_records(threshold)
   records = picks.map(pick => edges[Int(pick) % edges.size])
   expect_same_scans(records, threshold, Int(start) % (records.size + 1), Int(room) + 1)
+}
+
+test "one match is found at any place in a block, or in what's left after the blocks" {
+  size: Size = each(1, 63, 64, 65, 128, 131)
+  for user in 0..size {
+    var records = List.filled(size, Ratio.pack(1, 1)), found: [Size; 1] = [999]
+    records[user] = Ratio.pack(1, 0)
+    expect scan_blocks(records, Threshold.over_limit(), 0, edit found)
+      == Batch { count: 1, next: size }
+    expect found == [user]
+  }
+}
+
+test "the scans agree wherever the buffer fills up" {
+  records = List.filled_by(131, user => Ratio.pack(u64(user % 5), 1))
+  from: Size = each(0, 1, 67)
+  for room in 1..=131 {
+    expect_same_scans(records, Threshold.at_least(1, 1), from, room)
+  }
 }

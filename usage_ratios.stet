@@ -19,5 +19,16 @@ pub fn scan(records: [Ratio], threshold: Threshold, from: Size, edit found: [Siz
   claim never allocates
   claim never frees
 
+  scans.scan_blocks(records, threshold, from, edit found)
+}
+
+// Does just what `scan` does, but reads two records at a time and needs no vector instructions.
+pub fn scan_pairs(records: [Ratio], threshold: Threshold, from: Size, edit found: [Size]) -> Batch {
+  require from <= records.size, found.size > 0
+
+  claim same as scans.scan_singly
+  claim never allocates
+  claim never frees
+
   scans.scan_pairs(records, threshold, from, edit found)
 }

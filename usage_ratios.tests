@@ -9,7 +9,9 @@ fn percents(usages: [u64]) -> List<Ratio> { usages.map(usage => Ratio.pack(usage
 fn listed(records: [Ratio], threshold: Threshold, room: Size) -> List<Size> {
   var users = List<Size>(), found = List<Size>.filled(room, 0), from: Size = 0
   while from < records.size {
+    var paired = copy found
     batch = scan(records, threshold, from, edit found)
+    expect scan_pairs(records, threshold, from, edit paired) == batch and paired == found
     users.extend(found[..batch.count])
     from = batch.next
   }
