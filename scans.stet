@@ -45,12 +45,16 @@ pub fn scan_singly(
 pub fn scan_pairs(records: [Ratio], threshold: Threshold, from: Size, edit found: [Size]) -> Batch {
   require from <= records.size, found.size > 0
 
-  tested claim same as scan_singly
+  claim same as scan_singly
   claim never allocates
   claim never frees
 
   var count: Size = 0, at = from
   while at + 2 <= records.size {
+    invariant from <= at <= records.size and count <= found.size
+    invariant count == scan_singly.after(at - from).count
+    invariant found == scan_singly.after(at - from).found
+
     flags = pair_flags(F16Pair.of(records[at].to_f16(), records[at + 1].to_f16()), threshold)
     if (flags & first_flag) != 0 {
       if count == found.size { return Batch { count, next: at } }
@@ -82,6 +86,11 @@ const second_flag: u32 = 0x8000_0000
 // Returns a flag for each record of a pair that matches. A record's sign bit is clear, so adding
 // what the threshold lacks of 0x8000 sets that bit just when the record matches, and never carries.
 inline fn pair_flags(pair: F16Pair, threshold: Threshold) -> u32 {
+  proved require pair.first().bits() < 0x8000 and pair.second().bits() < 0x8000
+
+  claim ((result & first_flag) != 0) == (pair.first().bits() >= threshold.lowest.bits())
+  claim ((result & second_flag) != 0) == (pair.second().bits() >= threshold.lowest.bits())
+
   lack = (first_flag - threshold.lowest.bits()) * 0x1_0001
   (pair.bits() +% lack) & (first_flag | second_flag)
 }
