@@ -104,22 +104,53 @@ pub simd fn scan_blocks(
 ) -> Batch {
   require from <= records.size, found.size > 0
 
-  tested claim same as scan_singly
+  claim same as scan_singly
   claim never allocates
   claim never frees
 
   var count: Size = 0, at = from
   while at < records.size {
+    invariant from <= at <= records.size and count <= found.size
+    invariant count == scan_singly.after(at - from).count
+    invariant found == scan_singly.after(at - from).found
+
+    end = min(at + 64, records.size)
     var unlisted = block_mask(records, threshold, at)
+    spec var next = at
     while unlisted != 0 {
+      invariant at <= next <= end and count <= found.size
+      invariant count == scan_singly.after(next - from).count
+      invariant found == scan_singly.after(next - from).found
+      invariant every k in 0..64 {
+        has_bit(unlisted, k) == (next <= at + k < end and threshold.matches(records[at + k]))
+      }
+
       user = at + masks.first_set_bit(unlisted)
+      prove next <= user < end and threshold.matches(records[user])
+      prove every i in next..user {
+        not has_bit(unlisted, i - at) and not threshold.matches(records[i])
+      }
+
+      prove every i in next..user + 1 {
+        count == scan_singly.after(i - from).count and found == scan_singly.after(i - from).found
+      }
+
       if count == found.size { return Batch { count, next: user } }
       found[count] = user
       count += 1
       unlisted = masks.clear_first_set_bit(unlisted)
+      spec next = user + 1
     }
 
-    at = min(at + 64, records.size)
+    prove every i in next..end {
+      not has_bit(unlisted, i - at) and not threshold.matches(records[i])
+    }
+
+    prove every i in next..end + 1 {
+      count == scan_singly.after(i - from).count and found == scan_singly.after(i - from).found
+    }
+
+    at = end
   }
 
   Batch { count, next: records.size }
@@ -127,6 +158,10 @@ pub simd fn scan_blocks(
 
 // Returns a mask whose bit k is set if there's a user at + k, and their record matches.
 inline fn block_mask(records: [Ratio], threshold: Threshold, at: Size) -> u64 {
+  claim every k in 0..64 {
+    has_bit(result, k) == (at + k < records.size and threshold.matches(records[at + k]))
+  }
+
   if at + 64 <= records.size {
     // Two masks of 32 compile to fewer instructions than one of 64.
     block = records[at..at + 64]
@@ -137,6 +172,11 @@ inline fn block_mask(records: [Ratio], threshold: Threshold, at: Size) -> u64 {
 
   var mask: u64 = 0
   for k in 0..records.size - at {
+    invariant every j in 0..64 {
+      has_bit(mask, j) == (j < k and threshold.matches(records[at + j]))
+    }
+
+    proof set_bit_if(mask, k, threshold.matches(records[at + k]))
     mask |= if threshold.matches(records[at + k]) { u64(1) << k } else { 0 }
   }
 
