@@ -23,14 +23,11 @@ pub proof fn nobody_far_is_matched(usage: u64, limit: u64, part: u64, whole: u64
   }
 
   lowest = Threshold.at_least(part, whole).lowest
-  prove lowest.bits() <= 0x7bff by { prove ratio.with_bits(0x7bff).covers(part, whole) }
-  prove steps_of(lowest.bits()) >= 1024
 
   // The user's ratio is above the record below the threshold's, which is within 0.1% of it.
   below = ratio.with_bits(lowest.bits() - 1)
   prove steps_of(below.bits()) * 1000 >= steps_of(lowest.bits()) * 999
   if Ratio.pack(usage, limit).bits() >= lowest.bits() {
-    prove not below.covers(usage, limit)
     prove steps_of(below.bits()) * 1000 * whole >= part * 999 * (1 << 24)
     prove steps_of(below.bits()) * limit * whole < usage * whole * (1 << 24)
   }

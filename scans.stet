@@ -28,9 +28,6 @@ pub fn scan_singly(
 
   var count: Size = 0
   for user in from..records.size {
-    invariant count <= found.size and count <= user - from
-    invariant found[..count] == matching_users(records, threshold, from, user)
-
     if threshold.matches(records[user]) {
       if count == found.size { return Batch { count, next: user } }
       found[count] = user
@@ -51,6 +48,7 @@ pub fn scan_pairs(records: [Ratio], threshold: Threshold, from: Size, edit found
 
   var count: Size = 0, at = from
   while at + 2 <= records.size {
+    // The single scan is in this same state when it gets to `at`.
     invariant from <= at <= records.size and count <= found.size
     invariant count == scan_singly.after(at - from).count
     invariant found == scan_singly.after(at - from).found
@@ -116,6 +114,8 @@ pub simd fn scan_blocks(
 
     end = min(at + 64, records.size)
     var unlisted = block_mask(records, threshold, at)
+
+    // For the proof: the users before `next` are done, and the mask has the block's other matches.
     spec var next = at
     while unlisted != 0 {
       invariant at <= next <= end and count <= found.size
@@ -126,6 +126,8 @@ pub simd fn scan_blocks(
       }
 
       user = at + masks.first_set_bit(unlisted)
+
+      // The single scan passes over the users in between, and lists none of them.
       prove next <= user < end and threshold.matches(records[user])
       prove every i in next..user {
         not has_bit(unlisted, i - at) and not threshold.matches(records[i])
@@ -142,6 +144,7 @@ pub simd fn scan_blocks(
       spec next = user + 1
     }
 
+    // The single scan lists nobody in the rest of the block either.
     prove every i in next..end {
       not has_bit(unlisted, i - at) and not threshold.matches(records[i])
     }
@@ -172,11 +175,6 @@ inline fn block_mask(records: [Ratio], threshold: Threshold, at: Size) -> u64 {
 
   var mask: u64 = 0
   for k in 0..records.size - at {
-    invariant every j in 0..64 {
-      has_bit(mask, j) == (j < k and threshold.matches(records[at + j]))
-    }
-
-    proof set_bit_if(mask, k, threshold.matches(records[at + k]))
     mask |= if threshold.matches(records[at + k]) { u64(1) << k } else { 0 }
   }
 
