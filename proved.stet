@@ -1,6 +1,8 @@
 // Rules about several calls, in terms of a user's full-precision numbers. This file is only here
 // for its proofs, and the package's users can't import it.
 import ./ratio { Ratio, Threshold, steps_of }
+import ./scans { matching_users }
+import ./usage_ratios
 
 pub proof fn over_limit_is_exact(usage: u64, limit: u64) {
   claim Threshold.over_limit().matches(Ratio.pack(usage, limit)) == (usage > limit)
@@ -31,4 +33,49 @@ pub proof fn nobody_far_is_matched(usage: u64, limit: u64, part: u64, whole: u64
     prove steps_of(below.bits()) * 1000 * whole >= part * 999 * (1 << 24)
     prove steps_of(below.bits()) * limit * whole < usage * whole * (1 << 24)
   }
+}
+
+// Goes through the batches as a caller does. That ends, and lists each matching user once, in
+// order.
+pub fn scan_to_the_end(records: [Ratio], threshold: Threshold, edit found: [Size]) -> List<Size> {
+  require found.size > 0
+
+  claim terminates
+  claim result == matching_users(records, threshold, 0, records.size)
+
+  var users = List<Size>(), from: Size = 0
+  while from < records.size {
+    invariant from <= records.size and users == matching_users(records, threshold, 0, from)
+    decreases records.size - from
+
+    batch = usage_ratios.scan(records, threshold, from, edit found)
+    prove found[..batch.count] == matching_users(records, threshold, from, batch.next)
+    proof matching_users_join(records, threshold, from, batch.next)
+    users.extend(found[..batch.count])
+    from = batch.next
+  }
+
+  users
+}
+
+proof fn matching_users_join(records: [Ratio], threshold: Threshold, middle: Int, end: Int) {
+  require 0 <= middle <= end
+
+  claim matching_users(records, threshold, 0, end)
+    == matching_users(records, threshold, 0, middle)
+      + matching_users(records, threshold, middle, end)
+
+  prove range_list(0, end) == range_list(0, middle) + range_list(middle, end)
+}
+
+pub data Account { usage: u64, limit: u64 }
+
+// From full precision to the finished list: it has everyone who is over, and nobody else.
+pub fn list_everyone_over(accounts: [Account], edit found: [Size]) -> List<Size> {
+  require found.size > 0
+
+  claim every user, account in accounts { result.has(user) == (account.usage > account.limit) }
+
+  records = accounts.map(account => Ratio.pack(account.usage, account.limit))
+  scan_to_the_end(records, Threshold.over_limit(), edit found)
 }
