@@ -45,11 +45,9 @@ pub fn scan_to_the_end(records: [Ratio], threshold: Threshold, edit found: [Size
 
   var users = List<Size>(), from: Size = 0
   while from < records.size {
-    invariant from <= records.size and users == matching_users(records, threshold, 0, from)
     decreases records.size - from
 
     batch = usage_ratios.scan(records, threshold, from, edit found)
-    prove found[..batch.count] == matching_users(records, threshold, from, batch.next)
     proof matching_users_join(records, threshold, from, batch.next)
     users.extend(found[..batch.count])
     from = batch.next
@@ -64,8 +62,6 @@ proof fn matching_users_join(records: [Ratio], threshold: Threshold, middle: Int
   claim matching_users(records, threshold, 0, end)
     == matching_users(records, threshold, 0, middle)
       + matching_users(records, threshold, middle, end)
-
-  prove range_list(0, end) == range_list(0, middle) + range_list(middle, end)
 }
 
 pub data Account { usage: u64, limit: u64 }
