@@ -56,6 +56,7 @@ test "every F16 packs as itself, and a little more packs as the next one" {
   for bits in 0..0x7c00 {
     usage = u64(float_steps(bits)) * scale
     expect Ratio.pack(usage, limit).bits() == bits
+    expect F64(packed(usage, limit)) * 16_777_216.0 == F64(Int(float_steps(bits)))
     expect Ratio.pack(usage + 1, limit).bits() == bits + 1
   }
 }

@@ -1,3 +1,6 @@
+import sim
+import tasks
+
 data Account { usage: u64, limit: u64 }
 
 fn records_of(accounts: [Account]) -> List<Ratio> {
@@ -57,4 +60,18 @@ test "a scan for over lists just whom full precision would" (accounts: [Account]
   }
 
   expect listed(records_of(accounts), Threshold.over_limit(), Int(room) + 1) == over
+}
+
+fn scan_one_record(from: Size, room: Size) -> Batch {
+  var found = List<Size>.filled(room, 0)
+  scan(percents([200]), Threshold.over_limit(), from, edit found)
+}
+
+fn one_in(whole: u64) -> Threshold { Threshold.at_least(1, whole) }
+
+test "a caller's mistake panics, and isn't taken for an empty list" {
+  sim.allow_panics(3)
+  expect tasks.isolated(() => scan_one_record(0, 0)) fails tasks.StopReport { .. }
+  expect tasks.isolated(() => scan_one_record(2, 1)) fails tasks.StopReport { .. }
+  expect tasks.isolated(() => one_in(0)) fails tasks.StopReport { .. }
 }
