@@ -14,7 +14,5 @@
 6. A scan never touches the heap.
 
 ## Other rules
-- Usage and limits are whole numbers from 0 to 2^64 - 1, in the same unit.
-- A share's `whole` can't be zero. Passing zero is the caller's bug, and panics.
-- A scan's buffer needs room for at least one user, and its start can't be past the end of the records. Either mistake panics.
-- A scan whose buffer fills up stops at the first user who doesn't fit, and leaves the unused part of a buffer as it was.
+- A scan leaves the unused part of its buffer as it was.
+- A share of zero matches everyone. A share above 65,504 times the limit matches everyone who packs as infinity.

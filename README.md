@@ -1,3 +1,58 @@
 # usage_ratios
 
-Packs each user's usage-to-limit ratio into a 16-bit record, for fast scans. Packing rounds upward, so nobody who is over a limit appears to be under it.
+Packs each user's usage-to-limit ratio into a 16-bit record, so that a metering service can scan millions of users in a few milliseconds and read full precision only for those who are over a limit or near one. Packing rounds upward, so nobody who is over a limit appears to be under it.
+
+Add it to a program with `stet add PATH/TO/THIS/FOLDER metering/usage_ratios`.
+
+```stet
+import metering/usage_ratios { Ratio, Threshold }
+
+fn main() {
+  // A user is a position in the records.
+  var records = [Ratio.pack(120, 1000), Ratio.pack(950, 1000), Ratio.pack(1, 0)]
+  records[0] = Ratio.pack(1001, 1000)  // Repack whenever a usage or a limit changes.
+
+  // A scan fills your buffer, a batch at a time. This prints users 0 and 2.
+  var found: [Size; 256] = [0; 256], from: Size = 0
+  while from < records.size {
+    batch = usage_ratios.scan(records, Threshold.over_limit(), from, edit found)
+    for user in found[..batch.count] { Console.print("user {user} is over") }
+    from = batch.next
+  }
+}
+```
+
+| Call | What it does |
+|-|-|
+| `Ratio.pack(usage, limit)` | Returns the smallest half-precision float (F16) that isn't below `usage / limit`. Both are u64s. Zero usage packs as zero, even with a zero limit. Otherwise a zero limit, or a ratio above 65,504, packs as infinity. |
+| `record.is_over()`, `.to_f16()`, `.bits()` | Read a record. A user who is exactly at the limit isn't over it. |
+| `Threshold.over_limit()` | Matches exactly the users whose usage is above their limit. |
+| `Threshold.at_least(90, 100)` | Matches everyone who has used 90% or more, and those just below who pack the same as 90% does. Read full precision to tell them apart. |
+| `threshold.matches(record)` | Tests one record. |
+| `scan(records, threshold, from, edit found)` | Writes the matching users to `found`, in increasing order, and returns a `Batch { count, next }`. **Call it again from `next` until that's `records.size`,** since it stops when a user doesn't fit. It tests 64 records at a time, with vector instructions. |
+| `scan_pairs(…)` | Does the same two records at a time, for targets without vector instructions. |
+
+demo/main.stet is a small service that uses the package. To run it: `stet build demo/main.stet -o tmp/demo && tmp/demo`.
+
+## Speed
+These times are for ten million users, on one core of a recent Xeon, and include collecting the list. Packing takes about 12 ns a user. test/ten_million.stet prints them, once it's built as the demo is.
+
+| Users listed | `scan` | `scan_pairs` | A loop over 16-byte full-precision records |
+|-|-|-|-|
+| 1% | 3.4 ms | 8 ms | 27 ms |
+| 11% | 8.5 ms | 26 ms | 33 ms |
+
+## What's proved
+These hold for every usage, limit and list of records.
+- A packed ratio is never below the true ratio, and is the smallest record that isn't.
+- A record is over exactly when the usage is above the limit. A zero limit with any usage packs as infinity. Zero usage packs as exactly zero, and nothing else does.
+- `scan_pairs` and `scan` each report exactly the users that a one-record-at-a-time scan reports, in the same order and the same batches.
+- Going through the batches comes to an end, and lists each matching user once, in order. With `over_limit`, that's everyone who is over and nobody else.
+- `at_least` matches everyone who has reached its share, except that a user with zero usage and a zero limit counts as having used none. If the share is from 1/16,384 to 65,504 times the limit, everyone whom it matches has used more than 99.9% of that share.
+- No scan allocates or frees memory.
+- Packing never panics, and nor does a scan that passes the checks below.
+
+## What's only tested, or checked at run time
+- The proofs work out an F16's value from its bits, with integers. That `to_f16()` gives a float of that value is tested, for every record.
+- A scan panics if `found` has no room or `from` is past the end of the records, and `at_least` panics if its second number is zero.
+- Nothing checks that you repack. A scan only knows what was last packed.
