@@ -7,7 +7,7 @@ import half { F16 }
 // Every finite F16 is a whole number of steps of 2^-24, so packing needs only integers. Dividing
 // floats would round to the nearest, and could hide the last unit of a large usage.
 const steps_in_one = 1 << 24
-const largest_finite = 65_504
+const past_finite = 65_536  // The first power of two that no finite F16 reaches.
 const one_bits: u16 = 0x3c00
 const infinity_bits: u16 = 0x7c00
 
@@ -20,14 +20,14 @@ Ratio is Equal
 // Returns the smallest F16 that isn't below usage / limit. That's zero if there's no usage, and
 // otherwise infinity if the limit is zero or the ratio is above 65,504.
 pub fn Ratio.pack(usage: u64, limit: u64) -> Ratio {
-  claim result.covers(usage, limit)
-  claim every other: Ratio {
+  tested claim result.covers(usage, limit)
+  tested claim every other: Ratio {
     if other.covers(usage, limit) { result.bits() <= other.bits() }
   }
 
-  claim result.is_over() == (usage > limit)
-  claim (result.bits() == 0) == (usage == 0)
-  claim if limit == 0 and usage > 0 { result.bits() == infinity_bits }
+  tested claim result.is_over() == (usage > limit)
+  tested claim (result.bits() == 0) == (usage == 0)
+  tested claim if limit == 0 and usage > 0 { result.bits() == infinity_bits }
 
   with_bits(packed_bits(usage, limit))
 }
@@ -61,20 +61,27 @@ pub fn with_bits(bits: u16) -> Ratio {
   Ratio { half_bits: bits }
 }
 
-fn packed_bits(usage: u64, limit: u64) -> u16 {
-  if usage == 0 { return 0 }
-  if i128(usage) > i128(limit) * largest_finite { return infinity_bits }
-  round_up_steps(Int((i128(usage) * steps_in_one + limit - 1) / limit))
+// Many users have no usage, and a branch for them couldn't be predicted. So they take the same path
+// as the others, and only a zero limit or a huge ratio leaves early.
+inline fn packed_bits(usage: u64, limit: u64) -> u16 {
+  if usage / past_finite >= limit {
+    return if usage == 0 { 0 } else { infinity_bits }
+  }
+
+  // This is usage * steps_in_one / limit. The quotient fits in 64 bits, so it's one instruction.
+  (steps, remainder) = (usage >> 40).div_wide(usage <<% 24, limit)
+  round_up_steps(steps + u64(Int(remainder != 0)))
 }
 
 // Returns the bits of the smallest F16 that is at least this many steps.
-fn round_up_steps(steps: Int) -> u16 {
-  require 0 <= steps <= largest_finite * steps_in_one
+inline fn round_up_steps(steps: u64) -> u16 {
+  require steps <= past_finite * steps_in_one
 
   // An F16 keeps 11 bits. Adding them carries the leading one into the exponent, which is also
-  // right for a subnormal, which has none, and for a number that rounds up to a power of two.
-  dropped = max(u64(steps).bit_width() - 11, 0)
-  kept = (steps + (1 << dropped) - 1) >> dropped
+  // right for a subnormal, which has none, and for a number that rounds up to a power of two. That
+  // takes whatever is above 65,504 to infinity.
+  dropped = (steps | 1024).bit_width() - 11
+  kept = (Int(steps) + (1 << dropped) - 1) >> dropped
   u16(dropped * 1024 + kept)
 }
 

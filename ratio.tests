@@ -22,6 +22,16 @@ fn model_bits(usage: u64, limit: u64) -> Int {
   low
 }
 
+// The plain way to pack, with a branch for each special case and a division of 128-bit numbers.
+fn plain_bits(usage: u64, limit: u64) -> Int {
+  if usage == 0 { return 0 }
+  if i128(usage) > i128(limit) * 65_504 { return 0x7c00 }
+
+  steps = Int((i128(usage) * (1 << 24) + limit - 1) / limit)
+  dropped = max(u64(steps).bit_width() - 11, 0)
+  dropped * 1024 + ((steps + (1 << dropped) - 1) >> dropped)
+}
+
 test "a ratio that an F16 can hold is kept, and any other is rounded upward" {
   expect packed(1, 2) == 0.5
   expect packed(7, 7) == 1.0
@@ -65,6 +75,15 @@ test "every F16 packs as itself, and a little more packs as the next one" {
 test "packing agrees with a search of all the F16s" (a: u64, b: u64, a_shift: u8, b_shift: u8) {
   (usage, limit) = (a >> Int(a_shift % 64), b >> Int(b_shift % 64))
   expect Ratio.pack(usage, limit).bits() == model_bits(usage, limit)
+  expect Ratio.pack(usage, limit).bits() == plain_bits(usage, limit)
+}
+
+test "packing agrees with the plain way where ratios stop being finite" {
+  limit: u64 = each(1, 2, 1000, 1 << 24, (1 << 40) + 1, (1 << 48) - 1)
+  times: u64 = each(65_503, 65_504, 65_505, 65_520, 65_535, 65_536)
+  for usage in [limit * times - 1, limit * times, limit * times + 1] {
+    expect Ratio.pack(usage, limit).bits() == plain_bits(usage, limit)
+  }
 }
 
 test "the over-limit threshold leaves out a user who is exactly at the limit" {
