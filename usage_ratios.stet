@@ -2,6 +2,7 @@
 
 pub module
 
+import ./chunks
 import ./ratio
 import ./scans
 
@@ -15,11 +16,17 @@ pub type Batch = scans.Batch
 pub fn scan(records: [Ratio], threshold: Threshold, from: Size, edit found: [Size]) -> Batch {
   require from <= records.size, found.size > 0
 
-  claim same as scans.scan_singly
+  tested claim same as scans.scan_singly
   claim never allocates
   claim never frees
 
-  scans.scan_blocks(records, threshold, from, edit found)
+  if not chunks.is_worthwhile(records.size - from, found.size) {
+    return scans.scan_blocks(records, threshold, from, edit found)
+  }
+
+  start = chunks.start_batch(records, threshold, from, edit found)
+  rest = scans.scan_blocks(records, threshold, start.next, edit found[start.count..])
+  Batch { count: start.count + rest.count, next: rest.next }
 }
 
 // Does just what `scan` does, but reads two records at a time and needs no vector instructions.
