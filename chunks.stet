@@ -3,6 +3,7 @@
 
 must not panic
 
+import half { F16Pair }
 import hint
 import masks
 
@@ -28,6 +29,9 @@ const least_room = 64
 
 const prefetch_distance = 2 * chunk_size
 
+// How records are tested: each by a comparison, or two by one addition.
+pub type Reading = singly | in_pairs
+
 // Whether it's worth calling `start_batch`.
 pub inline fn is_worthwhile(records_left: Int, room: Int) -> Bool {
   records_left >= chunk_size and room >= least_room
@@ -40,6 +44,7 @@ pub simd fn start_batch(
   threshold: Threshold,
   from: Size,
   edit found: [Size],
+  reading: Reading,
 ) -> Batch {
   require from <= records.size, found.size > 0
 
@@ -53,9 +58,16 @@ pub simd fn start_batch(
     var staged: Size = 0
     while at + chunk_size <= end and staged <= room {
       chunk = records[at..at + chunk_size]
-      for group in 0..chunk_groups {
-        group_masks[group] =
-          masks.bitmask_x32(k => threshold.matches(chunk[group * group_size + k]))
+      match reading {
+        :singly => {
+          for group in 0..chunk_groups { group_masks[group] = mask_singly(chunk, group, threshold) }
+        }
+
+        :in_pairs => {
+          for group in 0..chunk_groups {
+            group_masks[group] = mask_in_pairs(chunk, group, threshold)
+          }
+        }
       }
 
       for group in 0..chunk_groups { places[group] = first_places(group_masks[group]) }
@@ -92,6 +104,33 @@ pub simd fn start_batch(
   }
 
   Batch { count, next: at }
+}
+
+// Returns a mask whose bit k is set if the group's record k matches.
+inline fn mask_singly(chunk: [Ratio], group: Int, threshold: Threshold) -> u32 {
+  require chunk.size == chunk_size, 0 <= group < chunk_groups
+
+  masks.bitmask_x32(k => threshold.matches(chunk[group * group_size + k]))
+}
+
+// Returns the same mask, from the flags of 16 pairs.
+inline fn mask_in_pairs(chunk: [Ratio], group: Int, threshold: Threshold) -> u32 {
+  require chunk.size == chunk_size, 0 <= group < chunk_groups
+
+  records = chunk[group * group_size..(group + 1) * group_size]
+  var flags = [u32(0); group_size / 2], halves = [u16(0); group_size]
+  for k in 0..group_size / 2 {
+    pair = F16Pair.of(records[2 * k].to_f16(), records[2 * k + 1].to_f16())
+    flags[k] = scans.pair_flags(pair, threshold)
+  }
+
+  // In a vector, this moves nothing.
+  for k in 0..group_size / 2 {
+    halves[2 * k] = u16.wrap(flags[k])
+    halves[2 * k + 1] = u16(flags[k] >> 16)
+  }
+
+  masks.bitmask_x32(k => halves[k] >= 0x8000)
 }
 
 // Returns the places of a mask's first eight bits that are set, a byte each, lowest first.

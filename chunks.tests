@@ -1,12 +1,14 @@
 import random
 import ./usage_ratios
 
-// Both buffers start the same, so this also shows that no junk is left after the last user.
+// The buffers start the same, so this also shows that no junk is left after the last user.
 fn expect_plain_batch(records: [Ratio], threshold: Threshold, from: Size, room: Size) {
   var single = List<Size>.filled_by(room, k => 1_000_000 + k), found = copy single
+  var paired = copy single
   batch = scans.scan_singly(records, threshold, from, edit single)
   expect usage_ratios.scan(records, threshold, from, edit found) == batch
-  expect found == single
+  expect usage_ratios.scan_pairs(records, threshold, from, edit paired) == batch
+  expect found == single and paired == single
 }
 
 fn over_where(size: Size, is_over: fn(Size) -> Bool) -> List<Ratio> {

@@ -83,7 +83,7 @@ const second_flag: u32 = 0x8000_0000
 
 // Returns a flag for each record of a pair that matches. A record's sign bit is clear, so adding
 // what the threshold lacks of 0x8000 sets that bit just when the record matches, and never carries.
-inline fn pair_flags(pair: F16Pair, threshold: Threshold) -> u32 {
+pub inline fn pair_flags(pair: F16Pair, threshold: Threshold) -> u32 {
   proved require pair.first().bits() < 0x8000 and pair.second().bits() < 0x8000
 
   claim ((result & first_flag) != 0) == (pair.first().bits() >= threshold.lowest.bits())

@@ -24,18 +24,24 @@ pub fn scan(records: [Ratio], threshold: Threshold, from: Size, edit found: [Siz
     return scans.scan_blocks(records, threshold, from, edit found)
   }
 
-  start = chunks.start_batch(records, threshold, from, edit found)
+  start = chunks.start_batch(records, threshold, from, edit found, :singly)
   rest = scans.scan_blocks(records, threshold, start.next, edit found[start.count..])
   Batch { count: start.count + rest.count, next: rest.next }
 }
 
-// Does just what `scan` does, but reads two records at a time and needs no vector instructions.
+// Does just what `scan` does, but reads two records at a time, and tests both with one addition.
 pub fn scan_pairs(records: [Ratio], threshold: Threshold, from: Size, edit found: [Size]) -> Batch {
   require from <= records.size, found.size > 0
 
-  claim same as scans.scan_singly
+  tested claim same as scans.scan_singly
   claim never allocates
   claim never frees
 
-  scans.scan_pairs(records, threshold, from, edit found)
+  if not chunks.is_worthwhile(records.size - from, found.size) {
+    return scans.scan_pairs(records, threshold, from, edit found)
+  }
+
+  start = chunks.start_batch(records, threshold, from, edit found, :in_pairs)
+  rest = scans.scan_pairs(records, threshold, start.next, edit found[start.count..])
+  Batch { count: start.count + rest.count, next: rest.next }
 }
