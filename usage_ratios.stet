@@ -20,10 +20,6 @@ pub fn scan(records: [Ratio], threshold: Threshold, from: Size, edit found: [Siz
   claim never allocates
   claim never frees
 
-  if not chunks.is_worthwhile(records.size - from, found.size) {
-    return scans.scan_blocks(records, threshold, from, edit found)
-  }
-
   start = chunks.start_batch(records, threshold, from, edit found, :singly)
   rest = scans.scan_blocks(records, threshold, start.next, edit found[start.count..])
   Batch { count: start.count + rest.count, next: rest.next }
@@ -36,10 +32,6 @@ pub fn scan_pairs(records: [Ratio], threshold: Threshold, from: Size, edit found
   tested claim same as scans.scan_singly
   claim never allocates
   claim never frees
-
-  if not chunks.is_worthwhile(records.size - from, found.size) {
-    return scans.scan_pairs(records, threshold, from, edit found)
-  }
 
   start = chunks.start_batch(records, threshold, from, edit found, :in_pairs)
   rest = scans.scan_pairs(records, threshold, start.next, edit found[start.count..])
