@@ -20,14 +20,14 @@ Ratio is Equal
 // Returns the smallest F16 that isn't below usage / limit. That's zero if there's no usage, and
 // otherwise infinity if the limit is zero or the ratio is above 65,504.
 pub fn Ratio.pack(usage: u64, limit: u64) -> Ratio {
-  tested claim result.covers(usage, limit)
-  tested claim every other: Ratio {
+  claim result.covers(usage, limit)
+  claim every other: Ratio {
     if other.covers(usage, limit) { result.bits() <= other.bits() }
   }
 
-  tested claim result.is_over() == (usage > limit)
-  tested claim (result.bits() == 0) == (usage == 0)
-  tested claim if limit == 0 and usage > 0 { result.bits() == infinity_bits }
+  claim result.is_over() == (usage > limit)
+  claim (result.bits() == 0) == (usage == 0)
+  claim if limit == 0 and usage > 0 { result.bits() == infinity_bits }
 
   with_bits(packed_bits(usage, limit))
 }
@@ -70,12 +70,17 @@ inline fn packed_bits(usage: u64, limit: u64) -> u16 {
 
   // This is usage * steps_in_one / limit. The quotient fits in 64 bits, so it's one instruction.
   (steps, remainder) = (usage >> 40).div_wide(usage <<% 24, limit)
+  prove steps * limit + remainder == usage * steps_in_one
   round_up_steps(steps + u64(Int(remainder != 0)))
 }
 
 // Returns the bits of the smallest F16 that is at least this many steps.
 inline fn round_up_steps(steps: u64) -> u16 {
   require steps <= past_finite * steps_in_one
+
+  claim result <= infinity_bits
+  claim result == infinity_bits or steps_of(result) >= steps
+  claim every lower: u16 { if lower < result { steps_of(lower) < steps } }
 
   // An F16 keeps 11 bits. Adding them carries the leading one into the exponent, which is also
   // right for a subnormal, which has none, and for a number that rounds up to a power of two. That
