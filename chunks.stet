@@ -3,11 +3,13 @@
 
 must not panic
 
+part proofs/chunks
+
 import half { F16Pair }
 import masks
 
 import ./ratio { Ratio, Threshold }
-import ./scans { Batch }
+import ./scans { Batch, is_match, is_nth, lists, rank }
 
 // A group is as many records as a mask has bits.
 const group_size = 32
@@ -43,6 +45,11 @@ pub inline fn start_batch(
 ) -> Batch {
   require from <= records.size, found.size > 0
 
+  claim result.count < found.size
+  claim lists(records, threshold, from, result.next, found, result.count)
+  claim every k in result.count..found.size { found[k] == (old found)[k] }
+  claim terminates
+
   if from + chunk_size > records.size or found.size < least_room {
     return Batch { count: 0, next: from }
   }
@@ -59,8 +66,17 @@ simd fn list_spans(
 ) -> Batch {
   require from <= records.size, found.size > 0
 
+  claim result.count < found.size
+  claim lists(records, threshold, from, result.next, found, result.count)
+  claim every k in result.count..found.size { found[k] == (old found)[k] }
+  claim terminates
+
   var count: Size = 0, at = from, stage: Stage = [0; stage_size + group_size]
   while count < found.size - 1 and at + chunk_size <= records.size {
+    invariant count < found.size and lists(records, threshold, from, at, found, count)
+    invariant every k in count..found.size { found[k] == (old found)[k] }
+    decreases records.size - at
+
     room = min(found.size - 1 - count, stage_size)
     span = stage_span(records, threshold, at, room, reading, edit stage)
     edit listed = found[count..count + span.count]
@@ -83,9 +99,19 @@ inline fn stage_span(
 ) -> Batch {
   require from + chunk_size <= records.size, 0 < room <= stage_size
 
+  claim result.count <= room and from < result.next <= records.size
+  claim is_staged(records, threshold, from, result.next, stage, result.count)
+
   var staged: Size = 0, at = from
   while at + chunk_size <= min(records.size, from + span_size) {
+    invariant staged <= room and from <= at <= records.size
+    invariant is_staged(records, threshold, from, at, stage, staged)
+
     group_masks = chunk_masks(records[at..at + chunk_size], threshold, reading)
+    prove every group in 0..chunk_groups {
+      is_mask(records, threshold, at + group * group_size, group_masks[group])
+    }
+
     var any_match: u32 = 0
     for group in 0..chunk_groups { any_match |= group_masks[group] }
     if any_match != 0 {
@@ -95,10 +121,50 @@ inline fn stage_span(
 
       var offset = [u16(at - from); quick_matches]
       for group in 0..chunk_groups {
+        invariant every k in 0..quick_matches { offset[k] == at - from + group * group_size }
+        invariant staged <= room
+        invariant is_staged(records, threshold, from, at + group * group_size, stage, staged)
+
+        spec before = stage
+        spec staged_before = staged
         records.prefetch(at + prefetch_distance + group * group_size)
         staged = stage_group(group_masks[group], places[group], offset, staged, edit stage)
+        proof group_is_staged(
+          records,
+          threshold,
+          from,
+          at + group * group_size,
+          group_masks[group],
+          before,
+          staged_before,
+          stage,
+          staged,
+        )
+        if staged > room {
+          proof stage_is_cut(
+            records,
+            threshold,
+            from,
+            at + group * group_size + group_size,
+            stage,
+            staged,
+            room,
+          )
+        }
+
         if staged > room { return Batch { count: room, next: from + stage[room] } }
         for k in 0..quick_matches { offset[k] += group_size }
+      }
+    }
+
+    if any_match == 0 {
+      prove every group in 0..chunk_groups { group_masks[group] == 0 }
+      prove every group in 0..chunk_groups + 1 {
+        rank(records, threshold, at + group * group_size) == rank(records, threshold, at)
+      } by {
+        if group > 0 {
+          mask_ranks(records, threshold, at + (group - 1) * group_size, 0, group_size)
+        }
       }
     }
 
@@ -116,7 +182,12 @@ inline fn stage_group(
   staged: Size,
   edit stage: Stage,
 ) -> Size {
-  require staged <= stage_size
+  proved require staged <= stage_size and are_first_places(mask, places)
+  proved require offset[0] < span_size and every k in 0..quick_matches { offset[k] == offset[0] }
+
+  claim result == staged + mask.count_ones()
+  claim every k in 0..staged { stage[k] == (old stage)[k] }
+  claim every k in staged..result { is_nth_bit(mask, k - staged, stage[k] - offset[0]) }
 
   if mask.count_ones() <= quick_matches {
     stage_places(places, offset, 0, staged, edit stage)
@@ -126,7 +197,12 @@ inline fn stage_group(
   // A crowded group goes by the bytes of its mask, since none of those can have too many.
   var count = staged
   for part in 0..4 {
+    invariant count == staged + ones_below(mask, 8 * part)
+    invariant every k in 0..staged { stage[k] == (old stage)[k] }
+    invariant every k in staged..count { is_nth_bit(mask, k - staged, stage[k] - offset[0]) }
+
     byte = u8.wrap(mask >> (8 * part))
+    proof byte_of_mask(mask, part, byte, byte_places[byte])
     stage_places(byte_places[byte], offset, u16(8 * part), count, edit stage)
     count += byte.count_ones()
   }
@@ -136,6 +212,14 @@ inline fn stage_group(
 
 // Writes eight places with one store, however many of them are real.
 inline fn stage_places(places: u64, offset: Row, skipped: u16, at: Size, edit stage: Stage) {
+  proved require at <= stage_size + 24 and skipped <= 24
+  proved require every k in 0..quick_matches { offset[k] < span_size }
+
+  claim every k in 0..at { stage[k] == (old stage)[k] }
+  claim every k in at..at + quick_matches {
+    stage[k] == offset[k - at] + skipped + place(places, k - at)
+  }
+
   bytes = places.le_bytes()
   var row = [u16(0); quick_matches]
   for k in 0..quick_matches { row[k] = offset[k] + skipped + u16(bytes[k]) }
@@ -148,6 +232,10 @@ inline fn chunk_masks(
   reading: Reading,
 ) -> [u32; chunk_groups] {
   require chunk.size == chunk_size
+
+  claim every group in 0..chunk_groups {
+    is_mask(chunk, threshold, group * group_size, result[group])
+  }
 
   var group_masks = [u32(0); chunk_groups]
   if reading is :in_pairs {
@@ -163,12 +251,16 @@ inline fn chunk_masks(
 inline fn mask_singly(chunk: [Ratio], group: Int, threshold: Threshold) -> u32 {
   require chunk.size == chunk_size, 0 <= group < chunk_groups
 
+  claim is_mask(chunk, threshold, group * group_size, result)
+
   masks.bitmask_x32(k => threshold.matches(chunk[group * group_size + k]))
 }
 
 // Returns the same mask, from the flags of 16 pairs.
 inline fn mask_in_pairs(chunk: [Ratio], group: Int, threshold: Threshold) -> u32 {
   require chunk.size == chunk_size, 0 <= group < chunk_groups
+
+  claim is_mask(chunk, threshold, group * group_size, result)
 
   records = chunk[group * group_size..(group + 1) * group_size]
   var flags = [u32(0); group_size / 2], halves = [u16(0); group_size]
@@ -188,18 +280,83 @@ inline fn mask_in_pairs(chunk: [Ratio], group: Int, threshold: Threshold) -> u32
 
 // Returns the places of a mask's first eight bits that are set, a byte each, lowest first.
 inline fn first_places(mask: u32) -> u64 {
+  claim are_first_places(mask, result)
+
   var rest = mask, low: u32 = 0, high: u32 = 0
   for k in 0..4 {
+    invariant rest == cleared(mask, k) and (u64(low) >> (8 * k)) == 0
+    invariant every n in 0..k { place(low, n) == cleared(mask, n).trailing_zeros() }
+
+    proof place_is_added(low, k, u32(rest.trailing_zeros()))
     low |= u32(rest.trailing_zeros()) << (8 * k)
     rest &= rest -% 1
   }
 
   for k in 0..4 {
+    invariant rest == cleared(mask, 4 + k) and (u64(high) >> (8 * k)) == 0
+    invariant every n in 0..k { place(high, n) == cleared(mask, 4 + n).trailing_zeros() }
+
+    proof place_is_added(high, k, u32(rest.trailing_zeros()))
     high |= u32(rest.trailing_zeros()) << (8 * k)
     rest &= rest -% 1
   }
 
-  u64(low) | (u64(high) << 32)
+  places = u64(low) | (u64(high) << 32)
+  prove every n in 0..4 {
+    place(places, n) == place(low, n) and place(places, 4 + n) == place(high, n)
+  } by bits
+
+  prove every n in 0..8 { place(places, n) == cleared(mask, n).trailing_zeros() }
+  prove every n in 0..8 {
+    n >= mask.count_ones() or is_nth_bit(mask, n, place(places, n))
+  } by {
+    nth_bit_is_found(mask, n)
+  }
+
+  places
 }
 
 const byte_places: List<u64> = List.filled_by(256, byte => first_places(u32(byte)))
+
+// Whether the mask has a bit for each match in the group that starts at `at`.
+spec fn is_mask(records: [Ratio], threshold: Threshold, at: Int, mask: u32) -> Bool {
+  every k in 0..group_size { has_bit(mask, k) == is_match(records, threshold, at + k) }
+}
+
+// How many of the bits below `end` are set.
+spec fn ones_below(mask: u32, end: Int) -> Int {
+  require 0 <= end <= 32
+
+  (u64(mask) & ((u64(1) << end) - 1)).count_ones()
+}
+
+// Whether `bit` is number n of those that are set, counting from zero.
+spec fn is_nth_bit(mask: u32, n: Int, bit: Int) -> Bool {
+  0 <= bit < 32 and has_bit(mask, bit) and ones_below(mask, bit) == n
+}
+
+spec fn place(places: u64, n: Int) -> Int {
+  require 0 <= n < 8
+
+  Int((places >> (8 * n)) & 255)
+}
+
+spec fn are_first_places(mask: u32, places: u64) -> Bool {
+  every n in 0..8 {
+    n >= mask.count_ones() or is_nth_bit(mask, n, place(places, n))
+  }
+}
+
+// Whether the stage starts with all the matches in from..to, as offsets from `from`.
+spec fn is_staged(
+  records: [Ratio],
+  threshold: Threshold,
+  from: Int,
+  to: Int,
+  stage: Stage,
+  count: Int,
+) -> Bool {
+  0 <= count <= stage.size
+    and count == rank(records, threshold, to) - rank(records, threshold, from)
+    and every k in 0..count { is_nth(records, threshold, from, to, k, from + stage[k]) }
+}

@@ -80,7 +80,9 @@ inline fn round_up_steps(steps: u64) -> u16 {
 
   claim result <= infinity_bits
   claim result == infinity_bits or steps_of(result) >= steps
-  claim every lower: u16 { if lower < result { steps_of(lower) < steps } }
+  claim every lower: u16 {
+    if lower < result { steps_of(lower) < steps }
+  }
 
   // An F16 keeps 11 bits. Adding them carries the leading one into the exponent, which is also
   // right for a subnormal, which has none, and for a number that rounds up to a power of two. That

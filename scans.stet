@@ -2,6 +2,8 @@
 
 must not panic
 
+part proofs/scans
+
 import half { F16Pair }
 import masks
 
@@ -25,9 +27,13 @@ pub fn scan_singly(
   claim result.count <= found.size and from <= result.next <= records.size
   claim found[..result.count] == matching_users(records, threshold, from, result.next)
   claim result.next == records.size or (result.count == found.size and result.next > from)
+  claim is_batch(records, threshold, from, old found, found, result)
 
   var count: Size = 0
   for user in from..records.size {
+    invariant count <= found.size and lists(records, threshold, from, user, found, count)
+    invariant every k in count..found.size { found[k] == (old found)[k] }
+
     if threshold.matches(records[user]) {
       if count == found.size { return Batch { count, next: user } }
       found[count] = user
@@ -185,4 +191,61 @@ inline fn block_mask(records: [Ratio], threshold: Threshold, at: Size) -> u64 {
 pub spec fn matching_users(records: [Ratio], threshold: Threshold, from: Int, to: Int) -> [Int] {
   range_list(from, to)
     .filter(user => records.get(user) is some(record) and threshold.matches(record))
+}
+
+pub spec fn is_match(records: [Ratio], threshold: Threshold, user: Int) -> Bool {
+  0 <= user < records.size and threshold.matches(records[user])
+}
+
+// How many users before this one match.
+pub spec fn rank(records: [Ratio], threshold: Threshold, user: Int) -> Int {
+  decreases user
+
+  if user <= 0 { return 0 }
+  rank(records, threshold, user - 1) + Int(is_match(records, threshold, user - 1))
+}
+
+// Whether `user` is match number n of those in from..to, counting from zero.
+pub spec fn is_nth(
+  records: [Ratio],
+  threshold: Threshold,
+  from: Int,
+  to: Int,
+  n: Int,
+  user: Int,
+) -> Bool {
+  from <= user < to
+    and is_match(records, threshold, user)
+    and rank(records, threshold, user) == rank(records, threshold, from) + n
+}
+
+// Whether the first `count` items of `found` are all the matches in from..to, in order.
+pub spec fn lists(
+  records: [Ratio],
+  threshold: Threshold,
+  from: Int,
+  to: Int,
+  found: [Size],
+  count: Int,
+) -> Bool {
+  0 <= count <= found.size
+    and from <= to <= records.size
+    and count == rank(records, threshold, to) - rank(records, threshold, from)
+    and every k in 0..count { is_nth(records, threshold, from, to, k, found[k]) }
+}
+
+// All that a call of a scan does, to a buffer that held `before`.
+pub spec fn is_batch(
+  records: [Ratio],
+  threshold: Threshold,
+  from: Int,
+  before: [Size],
+  found: [Size],
+  batch: Batch,
+) -> Bool {
+  lists(records, threshold, from, batch.next, found, batch.count)
+    and (batch.next == records.size
+      or (batch.count == found.size and is_match(records, threshold, batch.next)))
+    and found.size == before.size
+    and every k in batch.count..found.size { found[k] == before[k] }
 }

@@ -16,24 +16,36 @@ pub type Batch = scans.Batch
 pub fn scan(records: [Ratio], threshold: Threshold, from: Size, edit found: [Size]) -> Batch {
   require from <= records.size, found.size > 0
 
-  tested claim same as scans.scan_singly
+  claim same as scans.scan_singly
   claim never allocates
   claim never frees
 
+  spec before = copy found
   start = chunks.start_batch(records, threshold, from, edit found, :singly)
+  spec started = copy found
   rest = scans.scan_blocks(records, threshold, start.next, edit found[start.count..])
-  Batch { count: start.count + rest.count, next: rest.next }
+  batch = Batch { count: start.count + rest.count, next: rest.next }
+  proof scans.parts_make_a_batch(
+    records, threshold, from, before, started, start, found, rest, batch,
+  )
+  batch
 }
 
 // Does just what `scan` does, but reads two records at a time, and tests both with one addition.
 pub fn scan_pairs(records: [Ratio], threshold: Threshold, from: Size, edit found: [Size]) -> Batch {
   require from <= records.size, found.size > 0
 
-  tested claim same as scans.scan_singly
+  claim same as scans.scan_singly
   claim never allocates
   claim never frees
 
+  spec before = copy found
   start = chunks.start_batch(records, threshold, from, edit found, :in_pairs)
+  spec started = copy found
   rest = scans.scan_pairs(records, threshold, start.next, edit found[start.count..])
-  Batch { count: start.count + rest.count, next: rest.next }
+  batch = Batch { count: start.count + rest.count, next: rest.next }
+  proof scans.parts_make_a_batch(
+    records, threshold, from, before, started, start, found, rest, batch,
+  )
+  batch
 }
