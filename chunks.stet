@@ -29,14 +29,14 @@ type Stage = [u16; stage_size + group_size]
 // With less room than this, most of a chunk's work could be thrown away.
 const least_room = 64
 
+// The scan waits for memory more than for anything else.
 const prefetch_distance = 4 * chunk_size
 
 // How records are tested: each by a comparison, or two by one addition.
 pub type Reading = singly | in_pairs
 
-// Lists the first users of a batch, or none if the scan is too short to gain by it. It stops before
-// the buffer is full, or when there's less than a chunk left, so another scan finishes the batch.
-pub inline fn start_batch(
+// Goes by chunks as far as that pays, and leaves the rest of the batch to a simpler scan.
+pub inline fn scan(
   records: [Ratio],
   threshold: Threshold,
   from: Size,
@@ -45,19 +45,29 @@ pub inline fn start_batch(
 ) -> Batch {
   require from <= records.size, found.size > 0
 
-  claim result.count < found.size
-  claim lists(records, threshold, from, result.next, found, result.count)
-  claim every k in result.count..found.size { found[k] == (old found)[k] }
-  claim terminates
+  claim same as scans.scan_singly
 
-  if from + chunk_size > records.size or found.size < least_room {
-    return Batch { count: 0, next: from }
+  spec before = copy found
+  var start = Batch { count: 0, next: from }
+  if from + chunk_size <= records.size and found.size >= least_room {
+    start = start_batch(records, threshold, from, edit found, reading)
   }
 
-  list_spans(records, threshold, from, edit found, reading)
+  spec started = copy found
+  rest = match reading {
+    :singly => scans.scan_blocks(records, threshold, start.next, edit found[start.count..])
+    :in_pairs => scans.scan_pairs(records, threshold, start.next, edit found[start.count..])
+  }
+
+  batch = Batch { count: start.count + rest.count, next: rest.next }
+  proof scans.parts_make_a_batch(
+    records, threshold, from, before, started, start, found, rest, batch,
+  )
+  batch
 }
 
-simd fn list_spans(
+// Lists a batch's first users. It stops before the buffer is full, or with less than a chunk left.
+simd fn start_batch(
   records: [Ratio],
   threshold: Threshold,
   from: Size,
@@ -73,8 +83,8 @@ simd fn list_spans(
 
   var count: Size = 0, at = from, stage: Stage = [0; stage_size + group_size]
   while count < found.size - 1 and at + chunk_size <= records.size {
+    // The buffer has every match before `at`.
     invariant count < found.size and lists(records, threshold, from, at, found, count)
-    invariant every k in count..found.size { found[k] == (old found)[k] }
     decreases records.size - at
 
     room = min(found.size - 1 - count, stage_size)
@@ -104,8 +114,8 @@ inline fn stage_span(
 
   var staged: Size = 0, at = from
   while at + chunk_size <= min(records.size, from + span_size) {
-    invariant staged <= room and from <= at <= records.size
-    invariant is_staged(records, threshold, from, at, stage, staged)
+    // The stage has every match of the span's earlier chunks.
+    invariant from <= at and is_staged(records, threshold, from, at, stage, staged)
 
     group_masks = chunk_masks(records[at..at + chunk_size], threshold, reading)
     prove every group in 0..chunk_groups {
@@ -125,47 +135,23 @@ inline fn stage_span(
         invariant staged <= room
         invariant is_staged(records, threshold, from, at + group * group_size, stage, staged)
 
+        first = at + group * group_size
+        mask = group_masks[group]
+        records.prefetch(first + prefetch_distance)
+
         spec before = stage
-        spec staged_before = staged
-        records.prefetch(at + prefetch_distance + group * group_size)
-        staged = stage_group(group_masks[group], places[group], offset, staged, edit stage)
-        proof group_is_staged(
-          records,
-          threshold,
-          from,
-          at + group * group_size,
-          group_masks[group],
-          before,
-          staged_before,
-          stage,
-          staged,
-        )
-        if staged > room {
-          proof stage_is_cut(
-            records,
-            threshold,
-            from,
-            at + group * group_size + group_size,
-            stage,
-            staged,
-            room,
-          )
+        count = stage_group(mask, places[group], offset, staged, edit stage)
+        proof group_is_staged(records, threshold, from, first, mask, before, staged, stage, count)
+        if count > room {
+          proof stage_is_cut(records, threshold, from, first + group_size, stage, count, room)
+          return Batch { count: room, next: from + stage[room] }
         }
 
-        if staged > room { return Batch { count: room, next: from + stage[room] } }
+        staged = count
         for k in 0..quick_matches { offset[k] += group_size }
       }
-    }
-
-    if any_match == 0 {
-      prove every group in 0..chunk_groups { group_masks[group] == 0 }
-      prove every group in 0..chunk_groups + 1 {
-        rank(records, threshold, at + group * group_size) == rank(records, threshold, at)
-      } by {
-        if group > 0 {
-          mask_ranks(records, threshold, at + (group - 1) * group_size, 0, group_size)
-        }
-      }
+    } else {
+      proof chunk_is_empty(records, threshold, at, group_masks)
     }
 
     at += chunk_size
@@ -198,8 +184,6 @@ inline fn stage_group(
   var count = staged
   for part in 0..4 {
     invariant count == staged + ones_below(mask, 8 * part)
-    invariant every k in 0..staged { stage[k] == (old stage)[k] }
-    invariant every k in staged..count { is_nth_bit(mask, k - staged, stage[k] - offset[0]) }
 
     byte = u8.wrap(mask >> (8 * part))
     proof byte_of_mask(mask, part, byte, byte_places[byte])
@@ -316,6 +300,7 @@ inline fn first_places(mask: u32) -> u64 {
   places
 }
 
+// The places of every mask of eight bits.
 const byte_places: List<u64> = List.filled_by(256, byte => first_places(u32(byte)))
 
 // Whether the mask has a bit for each match in the group that starts at `at`.

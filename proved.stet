@@ -14,6 +14,9 @@ pub proof fn nobody_near_is_missed(usage: u64, limit: u64, part: u64, whole: u64
   claim if usage * whole >= part * limit {
     Threshold.at_least(part, whole).matches(Ratio.pack(usage, limit))
   }
+
+  // The user's record covers the share, and the threshold is the smallest record that does.
+  if usage * whole >= part * limit { prove Ratio.pack(usage, limit).covers(part, whole) }
 }
 
 // A user who is matched has used more than 99.9% of the share, if that's in the F16s' normal range.

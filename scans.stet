@@ -32,7 +32,6 @@ pub fn scan_singly(
   var count: Size = 0
   for user in from..records.size {
     invariant count <= found.size and lists(records, threshold, from, user, found, count)
-    invariant every k in count..found.size { found[k] == (old found)[k] }
 
     if threshold.matches(records[user]) {
       if count == found.size { return Batch { count, next: user } }

@@ -20,15 +20,7 @@ pub fn scan(records: [Ratio], threshold: Threshold, from: Size, edit found: [Siz
   claim never allocates
   claim never frees
 
-  spec before = copy found
-  start = chunks.start_batch(records, threshold, from, edit found, :singly)
-  spec started = copy found
-  rest = scans.scan_blocks(records, threshold, start.next, edit found[start.count..])
-  batch = Batch { count: start.count + rest.count, next: rest.next }
-  proof scans.parts_make_a_batch(
-    records, threshold, from, before, started, start, found, rest, batch,
-  )
-  batch
+  chunks.scan(records, threshold, from, edit found, :singly)
 }
 
 // Does just what `scan` does, but reads two records at a time, and tests both with one addition.
@@ -39,13 +31,5 @@ pub fn scan_pairs(records: [Ratio], threshold: Threshold, from: Size, edit found
   claim never allocates
   claim never frees
 
-  spec before = copy found
-  start = chunks.start_batch(records, threshold, from, edit found, :in_pairs)
-  spec started = copy found
-  rest = scans.scan_pairs(records, threshold, start.next, edit found[start.count..])
-  batch = Batch { count: start.count + rest.count, next: rest.next }
-  proof scans.parts_make_a_batch(
-    records, threshold, from, before, started, start, found, rest, batch,
-  )
-  batch
+  chunks.scan(records, threshold, from, edit found, :in_pairs)
 }

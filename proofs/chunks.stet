@@ -78,8 +78,6 @@ proof fn nth_bit_is_found(mask: u32, n: Int) {
   if n > 0 {
     nth_bit_is_found(mask, n - 1)
     lowest_bit_is_cleared(mask, cleared(mask, n - 1))
-  } else {
-    prove is_top_of(mask, mask) by bits
   }
 
   if n < mask.count_ones() { lowest_bit_is_nth(mask, cleared(mask, n)) }
@@ -116,11 +114,6 @@ proof fn group_is_staged(
 
   mask_ranks(records, threshold, at, mask, group_size)
   prove ones_below(mask, 32) == mask.count_ones() by bits
-  prove every k in staged..count {
-    is_nth(records, threshold, from, at + group_size, k, from + stage[k])
-  } by {
-    mask_ranks(records, threshold, at, mask, stage[k] - (at - from))
-  }
 }
 
 // The first match that doesn't fit is where the ones that do fit end.
@@ -137,10 +130,27 @@ proof fn stage_is_cut(
 
   claim is_staged(records, threshold, from, from + stage[room], stage, room)
   claim from < from + stage[room] < records.size
+}
 
-  prove every k in 0..room { stage[k] < stage[room] } by {
-    if stage[room] < stage[k] {
-      scans.rank_grows(records, threshold, from + stage[room], from + stage[k])
+proof fn chunk_is_empty(
+  records: [Ratio],
+  threshold: Threshold,
+  at: Int,
+  group_masks: [u32; chunk_groups],
+) {
+  require at >= 0
+  require every group in 0..chunk_groups {
+    group_masks[group] == 0
+      and is_mask(records, threshold, at + group * group_size, group_masks[group])
+  }
+
+  claim rank(records, threshold, at + chunk_size) == rank(records, threshold, at)
+
+  prove every group in 0..chunk_groups + 1 {
+    rank(records, threshold, at + group * group_size) == rank(records, threshold, at)
+  } by {
+    if group > 0 {
+      mask_ranks(records, threshold, at + (group - 1) * group_size, 0, group_size)
     }
   }
 }

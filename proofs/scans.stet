@@ -27,13 +27,9 @@ pub proof fn batch_is_unique(
 
   claim batch == other and found == other_found
 
+  // If one stopped sooner, it was full and at a match, which the other would have had no room for.
   if batch.next < other.next { rank_grows(records, threshold, batch.next, other.next) }
   if other.next < batch.next { rank_grows(records, threshold, other.next, batch.next) }
-  prove batch.next == other.next and batch.count == other.count
-  prove every k in 0..batch.count { found[k] == other_found[k] } by {
-    if found[k] < other_found[k] { rank_grows(records, threshold, found[k], other_found[k]) }
-    if other_found[k] < found[k] { rank_grows(records, threshold, other_found[k], found[k]) }
-  }
 }
 
 // One scan can start a batch, and another finish it in the rest of the buffer.
@@ -63,6 +59,4 @@ pub proof fn parts_make_a_batch(
   require batch.count == start.count + rest.count, batch.next == rest.next
 
   claim is_batch(records, threshold, from, before, found, batch)
-
-  prove every k in start.count..found.size { found[k] == found[start.count..][k - start.count] }
 }
