@@ -85,7 +85,7 @@ simd fn start_batch(
   while count < found.size - 1 and at + chunk_size <= records.size {
     // The buffer has every match before `at`.
     invariant count < found.size and lists(records, threshold, from, at, found, count)
-    decreases records.size - at
+    decreases (records.size - at) + (found.size - count)
 
     room = min(found.size - 1 - count, stage_size)
     span = stage_span(records, threshold, at, room, reading, edit stage)
