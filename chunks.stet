@@ -118,9 +118,6 @@ inline fn stage_span(
     invariant from <= at and is_staged(records, threshold, from, at, stage, staged)
 
     group_masks = chunk_masks(records[at..at + chunk_size], threshold, reading)
-    prove every group in 0..chunk_groups {
-      is_mask(records, threshold, at + group * group_size, group_masks[group])
-    }
 
     var any_match: u32 = 0
     for group in 0..chunk_groups { any_match |= group_masks[group] }
@@ -133,6 +130,8 @@ inline fn stage_span(
       for group in 0..chunk_groups {
         invariant every k in 0..quick_matches { offset[k] == at - from + group * group_size }
         invariant staged <= room
+
+        // It has those of this chunk's earlier groups too.
         invariant is_staged(records, threshold, from, at + group * group_size, stage, staged)
 
         first = at + group * group_size

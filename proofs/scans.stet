@@ -29,6 +29,8 @@ pub proof fn batch_is_unique(
 
   // If one stopped sooner, it was full and at a match, which the other would have had no room for.
   if batch.next < other.next { rank_grows(records, threshold, batch.next, other.next) }
+
+  // The same goes the other way around.
   if other.next < batch.next { rank_grows(records, threshold, other.next, batch.next) }
 }
 
