@@ -1,6 +1,6 @@
 # usage_ratios
 
-Packs each user's usage-to-limit ratio into a 16-bit record, so that a metering service can scan millions of users in a few milliseconds and read full precision only for those who are over a limit or near one. Packing rounds upward, so nobody who is over a limit appears to be under it.
+Packs each user's usage-to-limit ratio into a 16-bit record, so that a metering service can scan millions of users in a millisecond or two and read full precision only for those who are over a limit or near one. Packing rounds upward, so nobody who is over a limit appears to be under it.
 
 Add it to a program with `stet add PATH/TO/THIS/FOLDER metering/usage_ratios`.
 
@@ -29,18 +29,26 @@ fn main() {
 | `Threshold.over_limit()` | Matches exactly the users whose usage is above their limit. |
 | `Threshold.at_least(90, 100)` | Matches everyone who has used 90% or more, and those just below who pack the same as 90% does. Read full precision to tell them apart. |
 | `threshold.matches(record)` | Tests one record. |
-| `scan(records, threshold, from, edit found)` | Writes the matching users to `found`, in increasing order, and returns a `Batch { count, next }`. **Call it again from `next` until that's `records.size`,** since it stops when a user doesn't fit. It tests 64 records at a time, with vector instructions. |
-| `scan_pairs(…)` | Does the same two records at a time, for targets without vector instructions. |
+| `scan(records, threshold, from, edit found)` | Writes the matching users to `found`, in increasing order, and returns a `Batch { count, next }`. **Call it again from `next` until that's `records.size`,** since it stops when a user doesn't fit. It tests many records at a time, with vector instructions. |
+| `scan_pairs(…)` | Does the same, but reads two records at a time and tests both with one addition. On a long list, vector instructions do that to many pairs at once. |
 
 demo/main.stet is a small service that uses the package. To run it: `stet build demo/main.stet -o tmp/demo && tmp/demo`.
 
 ## Speed
-These times are for ten million users, on one core of a recent Xeon, and include collecting the list. Packing takes about 12 ns a user. test/ten_million.stet prints them, once it's built as the demo is.
+These times are for ten million users and a buffer of 1,024, on one core of a recent Xeon. With AVX-512, a scan takes little longer than just reading the records does.
 
-| Users listed | `scan` | `scan_pairs` | A loop over 16-byte full-precision records |
-|-|-|-|-|
-| 1% | 3.4 ms | 8 ms | 27 ms |
-| 11% | 8.5 ms | 26 ms | 33 ms |
+| Job | With AVX-512 | With AVX2 |
+|-|-|-|
+| Packing everyone | 50 ms | 50 ms |
+| Repacking 200,000 scattered users | 1.5 ms | 1.6 ms |
+| Listing 1% of the users, with either scan | 1.2 ms | 2.0 ms |
+| Listing 10%, with either scan | 1.2 ms | 2.2 ms |
+
+A loop over 16-byte full-precision records takes 20 ms or more. The records take 20 MB, and a scan needs about 3 KB of stack.
+
+Give a scan room for several hundred users. With room for fewer than 64, or fewer than 1,024 records left, it uses a simpler loop that can take several times as long for each record, or 20 times for `scan_pairs`. Both scans are written for vector instructions, and haven't been timed on a target that has none, such as JavaScript.
+
+bench/rounds.stet prints the table's times, and bench/unusual.stet times tiny lists, tiny buffers, and lists where nobody or everybody matches. Build them as the demo is built.
 
 ## What's proved
 These hold for every usage, limit and list of records.
