@@ -1,8 +1,53 @@
 // Rules about several calls, in terms of a user's full-precision numbers. This file is only here
 // for its proofs, and the package's users can't import it.
+import half { F16 }
+
+import ./halves { is_at_least, is_finite, is_infinity, units }
 import ./ratio { Ratio, Threshold, steps_of }
 import ./scans { matching_users }
 import ./usage_ratios
+
+// The claims on `Ratio.pack` measure a record with ratio.stet's own constants. These measure the
+// float that a caller reads back, by what std says that it's worth.
+pub proof fn packed_float_is_never_below(usage: u64, limit: u64) {
+  spec packed = Ratio.pack(usage, limit).to_f16()
+  claim is_at_least(packed, usage, limit)
+  claim (is_finite(packed) and units(packed) == 0) == (usage == 0)
+  claim is_infinity(packed) == (usage > limit * 65_504)
+  claim (packed.to_f32() > 1.0) == (usage > limit)
+
+  record_is_its_float(Ratio.pack(usage, limit))
+
+  // The largest finite record.
+  prove ratio.with_bits(0x7bff).covers(usage, limit) == (usage <= limit * 65_504)
+}
+
+pub proof fn packed_float_is_the_smallest(usage: u64, limit: u64, other: F16) {
+  require is_finite(other), is_at_least(other, usage, limit)
+
+  spec packed = Ratio.pack(usage, limit).to_f16()
+  claim is_finite(packed) and units(packed) <= units(other)
+
+  record_is_its_float(Ratio.pack(usage, limit))
+  record_is_its_float(ratio.with_bits(other.bits()))
+  prove ratio.with_bits(other.bits()).covers(usage, limit)
+}
+
+// ratio.stet reads a record's bits just as std does.
+proof fn record_is_its_float(record: Ratio) {
+  spec float = record.to_f16()
+  claim is_infinity(float) == (record.bits() == 0x7c00) by bits
+  claim (float.to_f32() > 1.0) == record.is_over()
+  claim if record.bits() < 0x7c00 { is_finite(float) and units(float) == steps_of(record.bits()) }
+
+  if record.bits() < 0x7c00 { steps_are_units(record.bits()) }
+}
+
+proof fn steps_are_units(bits: u16) {
+  require bits < 0x7c00
+
+  claim halves.finite_values[bits] == steps_of(bits)
+}
 
 pub proof fn over_limit_is_exact(usage: u64, limit: u64) {
   claim Threshold.over_limit().matches(Ratio.pack(usage, limit)) == (usage > limit)

@@ -92,7 +92,8 @@ inline fn round_up_steps(steps: u64) -> u16 {
   u16(dropped * 1024 + kept)
 }
 
-// Whether this record is at least usage / limit, in exact arithmetic.
+// Whether this record is at least usage / limit, in exact arithmetic. This shares constants with
+// the packing code, so proved.stet also measures a packed ratio against std's own floats.
 pub spec fn Ratio.covers(self, usage: Int, limit: Int) -> Bool {
   @bits() == infinity_bits or steps_of(@bits()) * limit >= usage * steps_in_one
 }
