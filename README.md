@@ -58,7 +58,7 @@ These hold for every usage, limit and list of records.
 - Going through the batches comes to an end, and lists each matching user once, in order. With `over_limit`, that's everyone who is over and nobody else.
 - `at_least` matches everyone who has reached its share, except that a user with zero usage and a zero limit counts as having used none. If the share is from 1/16,384 to 65,504 times the limit, everyone whom it matches has used more than 99.9% of that share.
 - No scan allocates or frees memory.
-- Packing never panics, and nor does a scan that passes the checks below.
+- Packing never panics. A scan that passes the checks below never panics, and always returns.
 
 ## What's only tested, or checked at run time
 - A scan panics if `found` has no room or `from` is past the end of the records, and `at_least` panics if its second number is zero.

@@ -2,6 +2,10 @@
 
 pub module
 
+must not panic
+must terminate
+must be proved
+
 import ./chunks
 import ./ratio
 import ./scans
@@ -17,6 +21,8 @@ pub fn scan(records: [Ratio], threshold: Threshold, from: Size, edit found: [Siz
   require from <= records.size, found.size > 0
 
   claim same as scans.scan_singly
+  claim never panics
+  claim terminates
   claim never allocates
   claim never frees
 
@@ -28,6 +34,8 @@ pub fn scan_pairs(records: [Ratio], threshold: Threshold, from: Size, edit found
   require from <= records.size, found.size > 0
 
   claim same as scans.scan_singly
+  claim never panics
+  claim terminates
   claim never allocates
   claim never frees
 

@@ -62,16 +62,47 @@ test "a scan for over lists just whom full precision would" (accounts: [Account]
   expect listed(records_of(accounts), Threshold.over_limit(), Int(room) + 1) == over
 }
 
-fn scan_one_record(from: Size, room: Size) -> Batch {
+type Scan = singly | in_pairs
+
+fn scan_users(which: Scan, users: Size, from: Size, room: Size) -> Batch {
+  records = List.filled(users, Ratio.pack(2, 1))
   var found = List<Size>.filled(room, 0)
-  scan(percents([200]), Threshold.over_limit(), from, edit found)
+  match which {
+    :singly => scan(records, Threshold.over_limit(), from, edit found)
+    :in_pairs => scan_pairs(records, Threshold.over_limit(), from, edit found)
+  }
 }
 
-fn one_in(whole: u64) -> Threshold { Threshold.at_least(1, whole) }
-
-test "a caller's mistake panics, and isn't taken for an empty list" {
+// A long list with a roomy buffer goes by chunks, and the others don't.
+test "a caller's mistake panics in either scan, and isn't taken for an empty list" {
   sim.allow_panics(3)
-  expect tasks.isolated(() => scan_one_record(0, 0)) fails tasks.StopReport { .. }
-  expect tasks.isolated(() => scan_one_record(2, 1)) fails tasks.StopReport { .. }
-  expect tasks.isolated(() => one_in(0)) fails tasks.StopReport { .. }
+  which = each(Scan.all)
+  users: Size = each(0, 1, 3000)
+  expect tasks.isolated(() => scan_users(which, users, 0, 0)) fails tasks.StopReport {
+    reason: :panic,
+    ..,
+  }
+
+  expect tasks.isolated(() => scan_users(which, users, users + 1, 1)) fails tasks.StopReport {
+    reason: :panic,
+    ..,
+  }
+
+  expect tasks.isolated(() => scan_users(which, users, users + 1, 100)) fails tasks.StopReport {
+    reason: :panic,
+    ..,
+  }
+}
+
+test "either scan may start at the very end, with room for one user" {
+  users: Size = each(0, 1, 3000)
+  expect scan_users(each(Scan.all), users, users, 1) == Batch { count: 0, next: users }
+}
+
+fn share(part: u64, whole: u64) -> Threshold { Threshold.at_least(part, whole) }
+
+test "a share of a zero whole panics" {
+  sim.allow_panics(1)
+  part: u64 = each(0, 1)
+  expect tasks.isolated(() => share(part, 0)) fails tasks.StopReport { reason: :panic, .. }
 }
