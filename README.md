@@ -55,6 +55,7 @@ These hold for every usage, limit and list of records.
 - A packed ratio is never below the true ratio, and is the smallest F16 that isn't. That's proved of the float that `to_f16()` gives, by the value that Stet's own floats have for it.
 - A record is over exactly when the usage is above the limit. It's infinity exactly when the usage is above 65,504 times the limit, as any usage of a zero limit is. Zero usage packs as exactly zero, and nothing else does.
 - `scan_pairs` and `scan` each report exactly the users that a one-record-at-a-time scan reports, in the same order and the same batches.
+- A scan stops early only at a matching user who doesn't fit, and leaves the unused part of its buffer as it was.
 - Going through the batches comes to an end, and lists each matching user once, in order. With `over_limit`, that's everyone who is over and nobody else.
 - `at_least` matches everyone who has reached its share, except that a user with zero usage and a zero limit counts as having used none. If the share is from 1/16,384 to 65,504 times the limit, everyone whom it matches has used more than 99.9% of that share.
 - No scan allocates or frees memory.

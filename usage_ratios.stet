@@ -8,7 +8,7 @@ must be proved
 
 import ./chunks
 import ./ratio
-import ./scans
+import ./scans { matching_users }
 
 pub type Ratio = ratio.Ratio
 pub type Threshold = ratio.Threshold
@@ -16,11 +16,16 @@ pub type Batch = scans.Batch
 
 // Writes the users whose records match to `found`, in increasing order, starting with the user
 // `from`. It stops early if they don't all fit, so call it again from the batch's `next` until
-// that's `records.size`.
+// that's `records.size`. The rest of `found` is left as it was.
 pub fn scan(records: [Ratio], threshold: Threshold, from: Size, edit found: [Size]) -> Batch {
   require from <= records.size, found.size > 0
 
   claim same as scans.scan_singly
+  claim found[..result.count] == matching_users(records, threshold, from, result.next)
+  claim found[result.count..] == (old found)[result.count..]
+  claim result.next == records.size
+    or (result.count == found.size and threshold.matches(records[result.next]))
+
   claim never panics
   claim terminates
   claim never allocates
@@ -34,6 +39,11 @@ pub fn scan_pairs(records: [Ratio], threshold: Threshold, from: Size, edit found
   require from <= records.size, found.size > 0
 
   claim same as scans.scan_singly
+  claim found[..result.count] == matching_users(records, threshold, from, result.next)
+  claim found[result.count..] == (old found)[result.count..]
+  claim result.next == records.size
+    or (result.count == found.size and threshold.matches(records[result.next]))
+
   claim never panics
   claim terminates
   claim never allocates

@@ -43,7 +43,7 @@ test "a full buffer stops the scan at the first user who doesn't fit" {
   expect scan(records, Threshold.over_limit(), 0, edit found) == Batch { count: 2, next: 4 }
   expect found == [0, 2]
   expect scan(records, Threshold.over_limit(), 4, edit found) == Batch { count: 1, next: 6 }
-  expect found[0] == 4
+  expect found == [4, 2]  // The 2 is left from the first batch.
 }
 
 test "repacking a user changes what the next scan lists" {
