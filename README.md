@@ -57,7 +57,16 @@ These hold for every usage, limit and list of records.
 - `scan_pairs` and `scan` each report exactly the users that a one-record-at-a-time scan reports, in the same order and the same batches.
 - A scan stops early only at a matching user who doesn't fit, and leaves the unused part of its buffer as it was.
 - Going through the batches comes to an end, and lists each matching user once, in order. With `over_limit`, that's everyone who is over and nobody else.
-- `at_least` matches everyone who has reached its share, except that a user with zero usage and a zero limit counts as having used none. If the share is from 1/16,384 to 65,504 times the limit, everyone whom it matches has used more than 99.9% of that share.
+- `at_least` matches exactly those who have reached its share, and those who pack the same as it does, so the finished list misses nobody who has reached it. Zero usage counts as none of the limit, even of a zero limit.
+- Who else `at_least` can match depends on the share:
+
+  | Share of the limit | Whom it matches |
+  |-|-|
+  | Zero | Everyone |
+  | Below 1/16,384 | Only users who have some usage, and are short of the share by less than 2^-24 of their limit |
+  | From 1/16,384 to 65,504 | Only users who have used more than 99.9% of the share |
+  | Above 65,504 | Exactly the users who pack as infinity, however far short of the share they are |
+
 - No scan allocates or frees memory.
 - Packing never panics. A scan that passes the checks below never panics, and always returns.
 

@@ -64,6 +64,27 @@ pub proof fn nobody_near_is_missed(usage: u64, limit: u64, part: u64, whole: u64
   if usage * whole >= part * limit { prove Ratio.pack(usage, limit).covers(part, whole) }
 }
 
+// Exactly who is matched, for every user and every share.
+pub proof fn who_a_share_matches(usage: u64, limit: u64, part: u64, whole: u64) {
+  require whole > 0
+
+  spec record = Ratio.pack(usage, limit)
+  claim Threshold.at_least(part, whole).matches(record)
+    == (has_reached(usage, limit, part, whole) or record == Ratio.pack(part, whole))
+
+  if has_reached(usage, limit, part, whole) {
+    if usage > 0 { nobody_near_is_missed(usage, limit, part, whole) }
+  } else if usage > 0 {
+    // The share's record covers this user too, so theirs is no higher.
+    prove Ratio.pack(part, whole).covers(usage, limit)
+  }
+}
+
+// Whether a user has used part / whole of their limit. Zero usage is none of it, even of zero.
+pub spec fn has_reached(usage: Int, limit: Int, part: Int, whole: Int) -> Bool {
+  if usage == 0 { part == 0 } else { usage * whole >= part * limit }
+}
+
 // A user who is matched has used more than 99.9% of the share, if that's in the F16s' normal range.
 pub proof fn nobody_far_is_matched(usage: u64, limit: u64, part: u64, whole: u64) {
   require whole > 0, whole <= part * 16_384, part <= whole * 65_504
@@ -81,6 +102,51 @@ pub proof fn nobody_far_is_matched(usage: u64, limit: u64, part: u64, whole: u64
     prove steps_of(below.bits()) * 1000 * whole >= part * 999 * (1 << 24)
     prove steps_of(below.bits()) * limit * whole < usage * whole * (1 << 24)
   }
+}
+
+// Below that range the F16s are 2^-24 apart, so a user who is matched is less than that short.
+pub proof fn nobody_far_is_matched_by_a_tiny_share(usage: u64, limit: u64, part: u64, whole: u64) {
+  require part > 0, whole > part * 16_384
+
+  claim if Threshold.at_least(part, whole).matches(Ratio.pack(usage, limit)) {
+    (part * limit - usage * whole) * (1 << 24) < limit * whole
+  }
+
+  lowest = Threshold.at_least(part, whole).lowest
+  prove ratio.with_bits(1024).covers(part, whole)
+  below = ratio.with_bits(lowest.bits() - 1)
+  prove steps_of(below.bits()) + 1 == steps_of(lowest.bits())
+  if Ratio.pack(usage, limit).bits() >= lowest.bits() {
+    prove steps_of(below.bits()) * limit * whole < usage * whole * (1 << 24)
+    prove steps_of(lowest.bits()) * whole * limit >= part * limit * (1 << 24)
+  }
+}
+
+// Above that range, the share's size makes no difference.
+pub proof fn a_huge_share_matches_just_infinity(usage: u64, limit: u64, part: u64, whole: u64) {
+  require whole > 0, part > whole * 65_504
+
+  spec record = Ratio.pack(usage, limit)
+  claim Threshold.at_least(part, whole).matches(record) == is_infinity(record.to_f16())
+  claim Threshold.at_least(part, whole).matches(record) == (usage > limit * 65_504)
+
+  packed_float_is_never_below(usage, limit)
+  packed_float_is_never_below(part, whole)
+  record_is_its_float(Ratio.pack(usage, limit))
+  record_is_its_float(Ratio.pack(part, whole))
+}
+
+pub proof fn a_share_of_zero_matches_everyone(record: Ratio, whole: u64) {
+  require whole > 0
+
+  claim Threshold.at_least(0, whole).matches(record)
+}
+
+// This includes the user whose limit is zero too.
+pub proof fn no_other_share_matches_zero_usage(limit: u64, part: u64, whole: u64) {
+  require whole > 0, part > 0
+
+  claim not Threshold.at_least(part, whole).matches(Ratio.pack(0, limit))
 }
 
 // Goes through the batches as a caller does. That ends, and lists each matching user once, in
@@ -122,4 +188,28 @@ pub fn list_everyone_over(accounts: [Account], edit found: [Size]) -> List<Size>
 
   records = accounts.map(account => Ratio.pack(account.usage, account.limit))
   scan_to_the_end(records, Threshold.over_limit(), edit found)
+}
+
+// The same for a share of the limit: the finished list misses nobody who has reached it.
+pub fn list_everyone_near(
+  accounts: [Account],
+  part: u64,
+  whole: u64,
+  edit found: [Size],
+) -> List<Size> {
+  require whole > 0, found.size > 0
+
+  claim every user, account in accounts {
+    if has_reached(account.usage, account.limit, part, whole) { result.has(user) }
+  }
+
+  records = accounts.map(account => Ratio.pack(account.usage, account.limit))
+  threshold = Threshold.at_least(part, whole)
+  prove every user, account in accounts {
+    if has_reached(account.usage, account.limit, part, whole) { threshold.matches(records[user]) }
+  } by {
+    who_a_share_matches(account.usage, account.limit, part, whole)
+  }
+
+  scan_to_the_end(records, threshold, edit found)
 }

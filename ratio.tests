@@ -110,3 +110,9 @@ test "a share above the largest F16 matches whoever packs as infinity" {
   expect far_over.matches(Ratio.pack(100_000, 1)) and far_over.matches(Ratio.pack(65_505, 1))
   expect not far_over.matches(Ratio.pack(65_504, 1))
 }
+
+test "a share below the smallest F16 matches any usage at all, and only that" {
+  barely = Threshold.at_least(1, most)
+  expect barely.matches(Ratio.pack(1, each(0, 1, most)))
+  expect not barely.matches(Ratio.pack(0, each(0, 1, most)))
+}
