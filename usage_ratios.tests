@@ -62,6 +62,13 @@ test "a scan for over lists just whom full precision would" (accounts: [Account]
   expect listed(records_of(accounts), Threshold.over_limit(), Int(room) + 1) == over
 }
 
+// A field that's added to Ratio would leave every answer right, and make every scan slower.
+test "a record takes two bytes" {
+  var records = List<Ratio>()
+  bytes = sim.bytes_allocated(() => { records = List.filled(65_536, Ratio.pack(1, 2)) })
+  expect bytes == 2 * records.size
+}
+
 type Scan = singly | in_pairs
 
 fn scan_users(which: Scan, users: Size, from: Size, room: Size) -> Batch {
