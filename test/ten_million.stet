@@ -20,8 +20,8 @@ fn timed<T: Owned>(name: Str, work: fn() -> T) -> T {
   answer
 }
 
-fn all_batches(scan_from: fn(Size, edit [Size]) -> Batch) -> List<Size> {
-  var users = List<Size>(), found: [Size; 1024] = [0; 1024], from: Size = 0
+fn all_batches(room: Size, scan_from: fn(Size, edit [Size]) -> Batch) -> List<Size> {
+  var users = List<Size>(), found = List<Size>.filled(room, 0), from: Size = 0
   while from < user_count {
     batch = scan_from(from, edit found)
     users.extend(found[..batch.count])
@@ -31,13 +31,14 @@ fn all_batches(scan_from: fn(Size, edit [Size]) -> Batch) -> List<Size> {
   users
 }
 
-// Checks that the scans agree, and that their users who are wanted are all the wanted users.
+// Checks that each scan lists just the records that match, and that no wanted user is missing.
+// Returns how many of those users weren't wanted.
 fn check(
   accounts: [Account],
   records: [Ratio],
   threshold: Threshold,
   is_wanted: fn(Account) -> Bool,
-) {
+) -> Int {
   exact = timed("  full precision", () => {
     var users = List<Size>()
     for user, account in accounts {
@@ -47,17 +48,28 @@ fn check(
     users
   })
 
-  paired = timed("  scan_pairs", () => all_batches((from, edit found) => {
-    usage_ratios.scan_pairs(records, threshold, from, edit found)
-  }))
+  var matching = List<Size>()
+  for user, record in records {
+    if threshold.matches(record) { matching.push(user) }
+  }
 
-  listed = timed("  scan", () => all_batches((from, edit found) => {
-    usage_ratios.scan(records, threshold, from, edit found)
-  }))
+  // The first room is too small to go by chunks, and the last holds many stages.
+  for room in [63, 1024, 100_000] {
+    paired = timed("  scan_pairs, room {room}", () => all_batches(room, (from, edit found) => {
+      usage_ratios.scan_pairs(records, threshold, from, edit found)
+    }))
 
-  Console.print("  {listed.size} users listed, and {exact.size} wanted")
-  if paired != listed { panic("the scans disagree") }
-  if listed.filter(user => is_wanted(accounts[user])) != exact { panic("a user was missed") }
+    listed = timed("  scan, room {room}", () => all_batches(room, (from, edit found) => {
+      usage_ratios.scan(records, threshold, from, edit found)
+    }))
+
+    if paired != matching { panic("scan_pairs listed the wrong users") }
+    if listed != matching { panic("scan listed the wrong users") }
+  }
+
+  Console.print("  {matching.size} users listed, and {exact.size} wanted")
+  if matching.filter(user => is_wanted(accounts[user])) != exact { panic("a user was missed") }
+  matching.size - exact.size
 }
 
 fn main() {
@@ -66,10 +78,14 @@ fn main() {
   records = timed("pack", () => accounts.map(account => Ratio.pack(account.usage, account.limit)))
 
   Console.print("over the limit")
-  check(accounts, records, Threshold.over_limit(), account => account.usage > account.limit)
+  extra = check(accounts, records, Threshold.over_limit(), it => it.usage > it.limit)
+  if extra != 0 { panic("a user was listed who isn't over") }
 
-  Console.print("at 90% or more")
-  check(accounts, records, Threshold.at_least(90, 100), account => {
-    account.usage > 0 and i128(account.usage) * 100 >= i128(account.limit) * 90
-  })
+  // At 50%, most groups are too crowded for the scan's quick path.
+  for percent in [u64(90), 50] {
+    Console.print("at {percent}% or more")
+    _ = check(accounts, records, Threshold.at_least(percent, 100), account => {
+      account.usage > 0 and i128(account.usage) * 100 >= i128(account.limit) * percent
+    })
+  }
 }
