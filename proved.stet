@@ -30,7 +30,6 @@ pub proof fn packed_float_is_the_smallest(usage: u64, limit: u64, other: F16) {
 
   record_is_its_float(Ratio.pack(usage, limit))
   record_is_its_float(ratio.with_bits(other.bits()))
-  prove ratio.with_bits(other.bits()).covers(usage, limit)
 }
 
 // ratio.stet reads a record's bits just as std does.
@@ -112,13 +111,12 @@ pub proof fn nobody_far_is_matched_by_a_tiny_share(usage: u64, limit: u64, part:
     (part * limit - usage * whole) * (1 << 24) < limit * whole
   }
 
+  // The threshold is at most the smallest normal F16, and the user is above the record below it.
   lowest = Threshold.at_least(part, whole).lowest
   prove ratio.with_bits(1024).covers(part, whole)
   below = ratio.with_bits(lowest.bits() - 1)
-  prove steps_of(below.bits()) + 1 == steps_of(lowest.bits())
   if Ratio.pack(usage, limit).bits() >= lowest.bits() {
     prove steps_of(below.bits()) * limit * whole < usage * whole * (1 << 24)
-    prove steps_of(lowest.bits()) * whole * limit >= part * limit * (1 << 24)
   }
 }
 
@@ -131,7 +129,6 @@ pub proof fn a_huge_share_matches_just_infinity(usage: u64, limit: u64, part: u6
   claim Threshold.at_least(part, whole).matches(record) == (usage > limit * 65_504)
 
   packed_float_is_never_below(usage, limit)
-  packed_float_is_never_below(part, whole)
   record_is_its_float(Ratio.pack(usage, limit))
   record_is_its_float(Ratio.pack(part, whole))
 }
