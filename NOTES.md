@@ -13,7 +13,3 @@
 4. A scan misses nobody who is over their limit, or as near to it as I asked.
 5. A scan that reads two records at a time lists exactly the users that a one-at-a-time scan lists, in the same order.
 6. A scan never touches the heap.
-
-## Other rules
-- A scan leaves the unused part of its buffer as it was.
-- A share of zero matches everyone. A share above 65,504 times the limit matches everyone who packs as infinity.

@@ -58,7 +58,7 @@ These hold for every usage, limit and list of records.
 - A scan stops early only at a matching user who doesn't fit, and leaves the unused part of its buffer as it was.
 - Going through the batches comes to an end, and lists each matching user once, in order. With `over_limit`, that's everyone who is over and nobody else.
 - `at_least` matches exactly those who have reached its share, and those who pack the same as it does, so the finished list misses nobody who has reached it. Zero usage counts as none of the limit, even of a zero limit.
-- Who else `at_least` can match depends on the share:
+- How far short of the share a matched user can be depends on the share:
 
   | Share of the limit | Whom it matches |
   |-|-|
@@ -67,9 +67,14 @@ These hold for every usage, limit and list of records.
   | From 1/16,384 to 65,504 | Only users who have used more than 99.9% of the share |
   | Above 65,504 | Exactly the users who pack as infinity, however far short of the share they are |
 
-- No scan allocates or frees memory.
+- No scan allocates or frees memory. The compiler checks that in this project's native builds, but doesn't check it again in your program, or for JavaScript.
 - Packing never panics. A scan that passes the checks below never panics, and always returns.
 
+The proofs are about the source, and trust the compiler and Stet's standard library, including its floats. They say nothing of speed, or of running out of stack. The claims on a call are beside it, and those that go from a usage and a limit to a float, a match or a finished list are in proved.stet.
+
 ## What's only tested, or checked at run time
-- A scan panics if `found` has no room or `from` is past the end of the records, and `at_least` panics if its second number is zero.
+- That a record takes two bytes is tested.
+- The compiled scans are tested on ten million users, by test/ten_million.stet. That only tries the vector instructions of the machine that runs it.
+- A scan panics if `found` has no room or `from` is past the end of the records, and `at_least` panics if its second number is zero. Those are checked on every call, and tested for both scans and for `at_least`.
+- Nothing checks that `scan_pairs` reads two records at a time, since its answers would be the same if it didn't.
 - Nothing checks that you repack. A scan only knows what was last packed.
