@@ -55,6 +55,7 @@ These hold for every usage, limit and list of records.
 - A packed ratio is never below the true ratio, and is the smallest F16 that isn't. That's proved of the float that `to_f16()` gives, by the value that Stet's own floats have for it.
 - A record is over exactly when the usage is above the limit. It's infinity exactly when the usage is above 65,504 times the limit, as any usage of a zero limit is. Zero usage packs as exactly zero, and nothing else does.
 - `scan_pairs` and `scan` each report exactly the users that a one-record-at-a-time scan reports, in the same order and the same batches.
+- `scan_pairs` never falls back on testing records singly with `matches`. It does that at most once in a call, for an odd record at the end.
 - A scan stops early only at a matching user who doesn't fit, and leaves the unused part of its buffer as it was.
 - Going through the batches comes to an end, and lists each matching user once, in order. With `over_limit`, that's everyone who is over and nobody else.
 - `at_least` matches exactly those who have reached its share, and those who pack the same as it does, so the finished list misses nobody who has reached it. Zero usage counts as none of the limit, even of a zero limit.
@@ -70,11 +71,10 @@ These hold for every usage, limit and list of records.
 - No scan allocates or frees memory. The compiler checks that in this project's native builds, but doesn't check it again in your program, or for JavaScript.
 - Packing never panics. A scan that passes the checks below never panics, and always returns.
 
-The proofs are about the source, and trust the compiler and Stet's standard library, including its floats. They say nothing of speed, or of running out of stack. The claims on a call are beside it, and those that go from a usage and a limit to a float, a match or a finished list are in proved.stet.
+The proofs are about the source, and trust the compiler and Stet's standard library, including its floats. They say nothing of speed, of which instructions read the records, or of running out of stack. The claims on a call are beside it, and those that go from a usage and a limit to a float, a match or a finished list are in proved.stet.
 
 ## What's only tested, or checked at run time
 - That a record takes two bytes is tested.
 - The compiled scans are tested on ten million users, by test/ten_million.stet. That only tries the vector instructions of the machine that runs it.
 - A scan panics if `found` has no room or `from` is past the end of the records, and `at_least` panics if its second number is zero. Those are checked on every call, and tested for both scans and for `at_least`.
-- Nothing checks that `scan_pairs` reads two records at a time, since its answers would be the same if it didn't.
 - Nothing checks that you repack. A scan only knows what was last packed.

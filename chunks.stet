@@ -46,6 +46,7 @@ pub inline fn scan(
   require from <= records.size, found.size > 0
 
   claim same as scans.scan_singly
+  claim if reading is :in_pairs { Threshold.matches.calls.size <= 1 }
 
   spec before = copy found
   var start = Batch { count: 0, next: from }
@@ -79,6 +80,7 @@ simd fn start_batch(
   claim result.count < found.size
   claim lists(records, threshold, from, result.next, found, result.count)
   claim every k in result.count..found.size { found[k] == (old found)[k] }
+  claim if reading is :in_pairs { Threshold.matches never called }
   claim terminates
 
   var count: Size = 0, at = from, stage: Stage = [0; stage_size + group_size]
@@ -111,6 +113,7 @@ inline fn stage_span(
 
   claim result.count <= room and from < result.next <= records.size
   claim is_staged(records, threshold, from, result.next, stage, result.count)
+  claim if reading is :in_pairs { Threshold.matches never called }
 
   var staged: Size = 0, at = from
   while at + chunk_size <= min(records.size, from + span_size) {
@@ -219,6 +222,8 @@ inline fn chunk_masks(
   claim every group in 0..chunk_groups {
     is_mask(chunk, threshold, group * group_size, result[group])
   }
+
+  claim if reading is :in_pairs { Threshold.matches never called }
 
   var group_masks = [u32(0); chunk_groups]
   if reading is :in_pairs {

@@ -48,6 +48,7 @@ pub fn scan_pairs(records: [Ratio], threshold: Threshold, from: Size, edit found
   require from <= records.size, found.size > 0
 
   claim same as scan_singly
+  claim Threshold.matches.calls.size <= 1
   claim never allocates
   claim never frees
 

@@ -49,5 +49,8 @@ pub fn scan_pairs(records: [Ratio], threshold: Threshold, from: Size, edit found
   claim never allocates
   claim never frees
 
+  // The answers would be the same if it went singly. Only an odd record at the end is tested alone.
+  claim Threshold.matches.calls.size <= 1
+
   chunks.scan(records, threshold, from, edit found, :in_pairs)
 }
