@@ -46,7 +46,9 @@ These times are for ten million users and a buffer of 1,024, on one core of a re
 
 A loop over 16-byte full-precision records takes 20 ms or more. The records take 20 MB, and a scan needs about 3 KB of stack.
 
-Give a scan room for several hundred users. With room for fewer than 64, or fewer than 1,024 records left, it uses a simpler loop that can take several times as long for each record, or 20 times for `scan_pairs`. Both scans are written for vector instructions, and haven't been timed on a target that has none, such as JavaScript.
+Give a scan room for several hundred users. With room for fewer than 64, or fewer than 1,024 records left, it uses a simpler loop that can take several times as long for each record, or 20 times for `scan_pairs`. That loop also finds the last user of a full batch, and the first who doesn't fit. So if the buffer fills up, or all but one place does, just before a long stretch with no matches, `scan_pairs` takes about 6 ms for ten million users. `scan` doesn't slow down there.
+
+Both scans are written for vector instructions. In Wasm, they take 6 to 10 ms to list 1% of ten million users. **Avoid them in JavaScript,** where they take about 170 ms, which is twice as long as a loop over full-precision records. There, a plain loop that calls `threshold.matches` takes about 40 ms.
 
 bench/rounds.stet prints the table's times, and bench/unusual.stet times tiny lists, tiny buffers, and lists where nobody or everybody matches. Build them as the demo is built.
 
@@ -68,7 +70,7 @@ These hold for every usage, limit and list of records.
   | From 1/16,384 to 65,504 | Only users who have used more than 99.9% of the share |
   | Above 65,504 | Exactly the users who pack as infinity, however far short of the share they are |
 
-- No scan allocates or frees memory. The compiler checks that in this project's native builds, but doesn't check it again in your program, or for JavaScript.
+- No scan allocates or frees memory, **except in JavaScript, where scans do allocate.** To have a native or Wasm release of your own program check this again, put `claim never allocates` and `claim never frees` on the function that calls the scan.
 - Packing never panics. A scan that passes the checks below never panics, and always returns.
 
 The proofs are about the source, and trust the compiler and Stet's standard library, including its floats. They say nothing of speed, of which instructions read the records, or of running out of stack. The claims on a call are beside it, and those that go from a usage and a limit to a float, a match or a finished list are in proved.stet.
