@@ -48,7 +48,7 @@ A loop over 16-byte full-precision records takes 20 ms or more. The records take
 
 Give a scan room for several hundred users. With room for fewer than 64, or fewer than 1,024 records left, it uses a simpler loop that can take several times as long for each record, or 20 times for `scan_pairs`. That loop also finds the last user of a full batch, and the first who doesn't fit. So if the buffer fills up, or all but one place does, just before a long stretch with no matches, `scan_pairs` takes about 6 ms for ten million users. `scan` doesn't slow down there.
 
-Both scans are written for vector instructions. In Wasm, they take 6 to 10 ms to list 1% of ten million users. **Avoid them in JavaScript,** where they take about 170 ms, which is twice as long as a loop over full-precision records. There, a plain loop that calls `threshold.matches` takes about 40 ms.
+Both scans are written for vector instructions. In Wasm, they take up to 1 ms to list 1% of a million users. **Avoid them in JavaScript,** where that takes about 17 ms, or twice as long as a loop over full-precision records. There, a plain loop that calls `threshold.matches` takes about 4 ms.
 
 bench/rounds.stet prints the table's times, and bench/unusual.stet times tiny lists, tiny buffers, and lists where nobody or everybody matches. Build them as the demo is built.
 
