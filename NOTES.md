@@ -1,11 +1,7 @@
 # Notes
 
 ## Open questions about the spec
-- **Does the package have to work well in JavaScript?** We say no, since the spec asks for low-level code. A JavaScript build lists the right users, but its scans allocate, which breaks rule 6, and they're slower than reading full precision. Stet's way to give JavaScript a plain loop, `has_vectors()`, also gives that loop to an importer's ordinary native release, which made scans about five times slower there.
-- **What does a user with zero usage and a zero limit pack as?** The spec says both that a zero limit with "any usage" is over, and that zero usage is exactly zero. We read "any usage" as usage above zero, so this user packs as zero. They have exceeded nothing, and no scan for users who are over or near a limit lists them.
-- **Is a user who is exactly at their limit over it?** We say no, since the spec speaks of limits that are exceeded. A scan for 100% or more lists them.
-- **How close is "near"?** The spec doesn't say, so the caller gives a share of the limit with each scan.
-- **May the two-at-a-time scan work on several pairs at once?** We say yes. `scan_pairs` reads each pair as one number and tests it with one addition, and on a long list, vector instructions do that to many pairs side by side.
+None.
 
 ## Rules that must always hold
 1. A packed ratio is never below the true ratio, so nobody who is over a limit appears to be under it.
@@ -13,4 +9,21 @@
 3. A user with zero usage packs as exactly zero.
 4. A scan misses nobody who is over their limit, or as near to it as I asked.
 5. A scan that reads two records at a time lists exactly the users that a one-at-a-time scan lists, in the same order.
-6. A scan never touches the heap. For JavaScript, see the first question.
+6. A scan never touches the heap, except in JavaScript.
+7. No crossing is missed. If a user's true level, as last packed, isn't what it was when a look last passed them, the next look that passes them with that memory lists them. A true level counts the lines that the exact usage and limit have reached, and a fresh entry counts as true level 0.
+8. Looks and counts never touch the heap, except in JavaScript.
+
+## Other rules
+The owner has settled these, for scans, looks and counts alike.
+- The package needn't work well in JavaScript. It has to give the right answers there, but may allocate and be slow.
+- "Any usage" in rule 2 means usage above zero. Zero usage of a zero limit packs as zero, and reaches no line.
+- A user who is exactly at their limit isn't over it. A share of 100% matches them.
+- The caller says how close "near" is, by giving a share of the limit.
+- The two-at-a-time scan may work on several pairs at once, and may be slow when a batch fills up just before a long gap.
+
+These are for ladders, looks and counts.
+- A ladder is refused, with a failure that says why, if it has no lines or more than eight, if a share is zero, or if a line doesn't match fewer possible records than the one before it.
+- A share of a zero whole, such as 1/0, is refused in the same way, and doesn't panic as it does in `at_least`, since ladders come from settings.
+- A look lists each user whose standing differs from the remembered one, or who is borderline now. It changes the memory of nobody else. Standings are compared as they are, even if the ladder has changed.
+- A memory takes at most one byte for each user.
+- With ten million users, a count, or a look that lists few of them, takes no more than about five times as long as a scan that lists nobody.
