@@ -7,12 +7,17 @@ must terminate
 must be proved
 
 import ./chunks
+import ./ladders
 import ./ratio
 import ./scans { matching_users }
 
 pub type Ratio = ratio.Ratio
 pub type Threshold = ratio.Threshold
 pub type Batch = scans.Batch
+pub type Line = ladders.Line
+pub type Ladder = ladders.Ladder
+pub type LadderError = ladders.LadderError
+pub type Standing = ladders.Standing
 
 // Writes the users whose records match to `found`, in increasing order, starting with the user
 // `from`. It stops early if they don't all fit, so call it again from the batch's `next` until

@@ -1,0 +1,82 @@
+// Ladders of lines, and where a record stands on one.
+
+must not panic
+
+import ./ratio { Ratio, Threshold }
+
+pub const max_lines = 8
+
+// A share is part / whole of the limit, as in `:share(80, 100)`.
+pub type Line = share(u64, u64) | over_limit
+
+// Why a ladder was refused. A number is the position of the line at fault, counting from zero.
+pub type LadderError =
+  | no_lines
+  | too_many_lines
+  | zero_share(Size)
+  | zero_whole(Size)
+  | not_rising(Size)
+
+pub LadderError is Shown {
+  fn text(self) -> LogLine {
+    match self {
+      :no_lines => "a ladder needs at least one line"
+      :too_many_lines => "a ladder can't have more than {max_lines} lines"
+      :zero_share(at) => "line {at + 1} of the ladder is a share of zero"
+      :zero_whole(at) => "line {at + 1} of the ladder divides by zero"
+      :not_rising(at) => "line {at + 1} of the ladder isn't above line {at}, once both are packed"
+    }
+  }
+}
+
+// How many lines a record matches, and whether it packs the same as a share. The standings go
+// 0, 1 borderline, 1, 2 borderline, 2 and so on, and `step` is a position in that order.
+pub type Standing { step: u8 } where step <= 2 * max_lines
+
+Standing is Equal
+
+// Level 0, and not borderline.
+pub fn Standing.fresh() -> Standing { Standing { step: 0 } }
+
+pub fn Standing.level(self) -> Size { (Int(@step) + 1) / 2 }
+
+// Whether only full precision can say if the user has reached this level, or just the one below.
+pub fn Standing.is_borderline(self) -> Bool { @step % 2 == 1 }
+
+// Each line has two cuts: the bits of the lowest record that matches it, and of the lowest that has
+// surely reached it. So the number of cuts that a record has come to is its standing's step.
+pub type Ladder { pub readonly size: Size, cuts: [u16; 2 * max_lines] } where 1 <= size <= max_lines
+
+// Makes a ladder of one to eight lines, lowest first.
+pub fn Ladder.new(lines: [Line]) -> Ladder fails LadderError {
+  if lines.is_empty() { fail :no_lines }
+  if lines.size > max_lines { fail :too_many_lines }
+
+  var cuts = [u16(0); 2 * max_lines]
+  for at, line in lines {
+    if line is :share(_, 0) { fail :zero_whole(at) }
+    if line is :share(0, _) { fail :zero_share(at) }
+
+    lowest = threshold_of(line).lowest.bits()
+    if at > 0 and lowest <= cuts[2 * at - 2] { fail :not_rising(at) }
+    cuts[2 * at] = lowest
+    cuts[2 * at + 1] = if line is :over_limit { lowest } else { lowest + 1 }
+  }
+
+  Ladder { size: lines.size, cuts }
+}
+
+pub fn Ladder.standing(self, record: Ratio) -> Standing {
+  var step: u8 = 0
+  for cut in 0..2 * @size { step += u8(Int(record.bits() >= @cuts[cut])) }
+  Standing { step }
+}
+
+pub fn threshold_of(line: Line) -> Threshold {
+  require line is not :share(_, 0)
+
+  match line {
+    :share(part, whole) => Threshold.at_least(part, whole)
+    :over_limit => Threshold.over_limit()
+  }
+}
