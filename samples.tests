@@ -8,6 +8,14 @@ pub fn percents(parts: [u64]) -> List<Line> { parts.map(part => Line.share(part,
 
 pub fn usual_ladder() -> Ladder { Ladder.new([:share(80, 100), :share(90, 100), :over_limit]) }
 
+pub fn packed(accounts: [(u64, u64)]) -> List<Ratio> {
+  accounts.map(((usage, limit)) => Ratio.pack(usage, limit))
+}
+
+pub fn six_users() -> List<Ratio> {
+  packed([(0, 0), (500, 1000), (850, 1000), (1000, 1000), (1001, 1000), (1, 0)])
+}
+
 // A standing is written as its level, with "b" if it's borderline.
 pub fn written(standing: Standing) -> Text {
   "{standing.level()}{if standing.is_borderline() { "b" } else { "" }}"

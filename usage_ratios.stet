@@ -8,6 +8,7 @@ must be proved
 
 import ./chunks
 import ./ladders
+import ./looks
 import ./ratio
 import ./scans { matching_users }
 
@@ -18,6 +19,7 @@ pub type Line = ladders.Line
 pub type Ladder = ladders.Ladder
 pub type LadderError = ladders.LadderError
 pub type Standing = ladders.Standing
+pub type Move = looks.Move
 
 // Writes the users whose records match to `found`, in increasing order, starting with the user
 // `from`. It stops early if they don't all fit, so call it again from the batch's `next` until
@@ -58,4 +60,19 @@ pub fn scan_pairs(records: [Ratio], threshold: Threshold, from: Size, edit found
   claim Threshold.matches.calls.size <= 1
 
   chunks.scan(records, threshold, from, edit found, :in_pairs)
+}
+
+// Writes the users whose standing isn't the one in `memory`, or is borderline, to `found`, and
+// remembers their present standings. It goes in batches from the user `from`, just as `scan` does.
+// The memory has an entry for each record, which starts as `Standing.fresh()`.
+pub fn look(
+  records: [Ratio],
+  ladder: Ladder,
+  edit memory: [Standing],
+  from: Size,
+  edit found: [Move],
+) -> Batch {
+  require from <= records.size, found.size > 0, memory.size == records.size
+
+  looks.look_singly(records, ladder, edit memory, from, edit found)
 }
