@@ -43,24 +43,25 @@ pub fn Standing.level(self) -> Size { (Int(@step) + 1) / 2 }
 // Whether only full precision can say if the user has reached this level, or just the one below.
 pub fn Standing.is_borderline(self) -> Bool { @step % 2 == 1 }
 
-// Each line has two cuts: the bits of the lowest record that matches it, and of the lowest that has
-// surely reached it. So the number of cuts that a record has come to is its standing's step.
-pub type Ladder { pub readonly size: Size, cuts: [u16; 2 * max_lines] } where 1 <= size <= max_lines
+// Each line has two cuts. A record that's past the first matches the line, and one that's past the
+// second has surely reached it. So the number of cuts that a record is past is its standing's step.
+pub type Ladder { pub readonly size: Size, internal readonly cuts: [i16; 2 * max_lines] }
+  where 1 <= size <= max_lines
 
 // Makes a ladder of one to eight lines, lowest first.
 pub fn Ladder.new(lines: [Line]) -> Ladder fails LadderError {
   if lines.is_empty() { fail :no_lines }
   if lines.size > max_lines { fail :too_many_lines }
 
-  var cuts = [u16(0); 2 * max_lines]
+  var cuts = [i16(0); 2 * max_lines]
   for at, line in lines {
     if line is :share(_, 0) { fail :zero_whole(at) }
     if line is :share(0, _) { fail :zero_share(at) }
 
-    lowest = threshold_of(line).lowest.bits()
-    if at > 0 and lowest <= cuts[2 * at - 2] { fail :not_rising(at) }
-    cuts[2 * at] = lowest
-    cuts[2 * at + 1] = if line is :over_limit { lowest } else { lowest + 1 }
+    below = i16(threshold_of(line).lowest.bits()) - 1
+    if at > 0 and below <= cuts[2 * at - 2] { fail :not_rising(at) }
+    cuts[2 * at] = below
+    cuts[2 * at + 1] = if line is :over_limit { below } else { below + 1 }
   }
 
   Ladder { size: lines.size, cuts }
@@ -68,9 +69,12 @@ pub fn Ladder.new(lines: [Line]) -> Ladder fails LadderError {
 
 pub fn Ladder.standing(self, record: Ratio) -> Standing {
   var step: u8 = 0
-  for cut in 0..2 * @size { step += u8(Int(record.bits() >= @cuts[cut])) }
+  for cut in 0..2 * @size { step += u8(Int(is_past(record, @cuts[cut]))) }
   Standing { step }
 }
+
+// AVX2 does this in one instruction, but has none for unsigned numbers or for `>=`.
+pub inline fn is_past(record: Ratio, cut: i16) -> Bool { i16(record.bits()) > cut }
 
 pub fn threshold_of(line: Line) -> Threshold {
   require line is not :share(_, 0)

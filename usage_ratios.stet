@@ -7,6 +7,7 @@ must terminate
 must be proved
 
 import ./chunks
+import ./counts
 import ./ladders
 import ./looks
 import ./ratio
@@ -20,6 +21,8 @@ pub type Ladder = ladders.Ladder
 pub type LadderError = ladders.LadderError
 pub type Standing = ladders.Standing
 pub type Move = looks.Move
+pub type LevelCount = counts.LevelCount
+pub type Counts = counts.Counts
 
 // Writes the users whose records match to `found`, in increasing order, starting with the user
 // `from`. It stops early if they don't all fit, so call it again from the batch's `next` until
@@ -76,3 +79,6 @@ pub fn look(
 
   looks.look_singly(records, ladder, edit memory, from, edit found)
 }
+
+// Counts the users at each level, from 0 to `ladder.size`. The counts above that are zero.
+pub fn count(records: [Ratio], ladder: Ladder) -> Counts { counts.count(records, ladder) }
