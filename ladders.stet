@@ -73,6 +73,36 @@ pub fn Ladder.standing(self, record: Ratio) -> Standing {
   Standing { step }
 }
 
+pub const block_size = 64
+
+// Returns the steps of the block of users that starts at `at`, as far as there are any. A loop that
+// made Standings of them wouldn't be vectorized.
+pub inline fn block_steps(records: [Ratio], ladder: Ladder, at: Size) -> [u8; block_size] {
+  var steps = [u8(0); block_size]
+  if at + block_size > records.size {
+    for k in 0..records.size - at { steps[k] = ladder.standing(records[at + k]).step }
+    return steps
+  }
+
+  // A vector's comparison gives -1 for true.
+  block = records[at..at + block_size]
+  var wide = [i16(0); block_size]
+  for cut in 0..2 * ladder.size {
+    for k in 0..block_size {
+      wide[k] -= if is_past(block[k], ladder.cuts[cut]) { -1 } else { 0 }
+    }
+  }
+
+  for k in 0..block_size { steps[k] = u8(wide[k]) }
+  steps
+}
+
+pub inline fn with_step(step: u8) -> Standing {
+  proved require step <= 2 * max_lines
+
+  Standing { step }
+}
+
 // AVX2 does this in one instruction, but has none for unsigned numbers or for `>=`.
 pub inline fn is_past(record: Ratio, cut: i16) -> Bool { i16(record.bits()) > cut }
 

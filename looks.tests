@@ -168,3 +168,24 @@ test "no crossing is missed, by the exact usages" (seed: u64) {
     from = batch.next % 100
   }
 }
+
+test "one user's move is found at any place in a block, or in what's left after the blocks" {
+  size: Size = each(1, 63, 64, 65, 131)
+  for user in 0..size {
+    var records = List.filled(size, Ratio.pack(0, 1)), memory = fresh(size)
+    for (usage, move) in [(u64(80), "0 to 1b"), (80, "1b to 1b"), (101, "1b to 3"), (1, "3 to 0")] {
+      records[user] = Ratio.pack(usage, 100)
+      expect look_once(records, usual_ladder(), edit memory) == ["{user}: {move}"]
+    }
+  }
+}
+
+test "a look agrees with the model wherever the buffer fills up" {
+  lines = percents([10, 20, 30, 40, 50, 60, 70, 80])
+  records = List.filled_by(131, user => Ratio.pack(u64(user % 18), 20))
+  from: Size = each(0, 1, 67)
+  for room in 1..=131 {
+    var memory = fresh(131)
+    expect_model_batch(records, lines, edit memory, from, room)
+  }
+}

@@ -77,7 +77,7 @@ pub fn look(
 ) -> Batch {
   require from <= records.size, found.size > 0, memory.size == records.size
 
-  looks.look_singly(records, ladder, edit memory, from, edit found)
+  looks.look_blocks(records, ladder, edit memory, from, edit found)
 }
 
 // Counts the users at each level, from 0 to `ladder.size`. The counts above that are zero.
