@@ -1,17 +1,42 @@
-// A small metering service. It scans the packed records, and then reads the full-precision accounts
-// of just the users who were listed.
-import usage_ratios { Ratio, Threshold }
+// A small metering service. Each round, it looks for the users who have moved on its ladder, and
+// reads the full-precision accounts of just those.
+import usage_ratios { Ladder, Line, Move, Ratio, Standing }
 
-data Account { name: Text, usage: u64, limit: u64 }
+// `level` is the one that the user was last told about.
+data Account { name: Text, usage: u64, limit: u64, level: Size = 0 }
 
-fn report(title: Str, accounts: [Account], records: [Ratio], threshold: Threshold) {
+const lines: List<Line> = [:share(80, 100), :share(90, 100), :over_limit]
+const alerts: List<Text> = ["all clear", "warned at 80%", "warned at 90%", "throttled"]
+
+// A borderline user may be just short of their level's share.
+fn true_level(account: Account, standing: Standing) -> Size {
+  level = standing.level()
+  if standing.is_borderline() and lines[level - 1] is :share(part, whole) {
+    if i128(account.usage) * whole < i128(account.limit) * part { return level - 1 }
+  }
+
+  level
+}
+
+fn raise_alerts(
+  title: Str,
+  edit accounts: [Account],
+  records: [Ratio],
+  ladder: Ladder,
+  edit memory: [Standing],
+) {
   Console.print("{title}:")
-  var found: [Size; 256] = [0; 256], from: Size = 0
+  var found = [Move {}; 256], from: Size = 0
   while from < records.size {
-    batch = usage_ratios.scan(records, threshold, from, edit found)
-    for user in found[..batch.count] {
-      account = accounts[user]
-      Console.print("  {account.name} has used {account.usage} of {account.limit}")
+    batch = usage_ratios.look(records, ladder, edit memory, from, edit found)
+    for move in found[..batch.count] {
+      edit account = accounts[move.user]
+
+      // Every look lists a borderline user, whether or not they've crossed the line.
+      level = true_level(account, move.present)
+      if level == account.level { continue }
+      account.level = level
+      Console.print("  {account.name} has used {account.usage} of {account.limit}: {alerts[level]}")
     }
 
     from = batch.next
@@ -25,14 +50,28 @@ fn main() {
     Account { name: "Cy", usage: 950, limit: 1000 },
     Account { name: "Di", usage: 1, limit: 0 },
     Account { name: "Ed", usage: 0, limit: 0 },
+    Account { name: "Flo", usage: 89_999, limit: 100_000 },
   ]
 
+  ladder = Ladder.new(lines)
   var records = accounts.map(account => Ratio.pack(account.usage, account.limit))
-  report("Over the limit", accounts, records, Threshold.over_limit())
-  report("At 90% or more", accounts, records, Threshold.at_least(90, 100))
+  var memory = List.filled(records.size, Standing.fresh())
+  raise_alerts("The first round", edit accounts, records, ladder, edit memory)
+  raise_alerts("With nothing changed", edit accounts, records, ladder, edit memory)
 
   // A record has to be packed again whenever its usage or its limit changes.
   accounts[0].limit = 100
-  records[0] = Ratio.pack(accounts[0].usage, accounts[0].limit)
-  report("Over, after Ann's limit was lowered", accounts, records, Threshold.over_limit())
+  accounts[1].usage = 0
+  accounts[5].usage = 90_000
+  for user in [0, 1, 5] {
+    records[user] = Ratio.pack(accounts[user].usage, accounts[user].limit)
+  }
+
+  raise_alerts("After three changes", edit accounts, records, ladder, edit memory)
+
+  Console.print("Users at each level:")
+  counts = usage_ratios.count(records, ladder)
+  for level, alert in alerts {
+    Console.print("  {alert}: {counts[level].users} ({counts[level].borderline} borderline)")
+  }
 }
