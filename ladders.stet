@@ -31,7 +31,7 @@ pub LadderError is Shown {
 
 // How many lines a record matches, and whether it packs the same as a share. The standings go
 // 0, 1 borderline, 1, 2 borderline, 2 and so on, and `step` is a position in that order.
-pub type Standing { step: u8 } where step <= 2 * max_lines
+pub type Standing { internal readonly step: u8 } where step <= 2 * max_lines
 
 Standing is Equal
 
@@ -47,14 +47,20 @@ pub fn Standing.is_borderline(self) -> Bool { @step % 2 == 1 }
 // second has surely reached it. So the number of cuts that a record is past is its standing's step.
 pub type Ladder { pub readonly size: Size, internal readonly cuts: [i16; 2 * max_lines] }
   where 1 <= size <= max_lines
+  claim every cut in 1..2 * @size { @cuts[cut - 1] <= @cuts[cut] }
 
 // Makes a ladder of one to eight lines, lowest first.
 pub fn Ladder.new(lines: [Line]) -> Ladder fails LadderError {
+  claim succeeds == is_ladder(lines)
+  claim if succeeds { is_made_of(result, lines) }
+
   if lines.is_empty() { fail :no_lines }
   if lines.size > max_lines { fail :too_many_lines }
 
   var cuts = [i16(0); 2 * max_lines]
   for at, line in lines {
+    invariant every done in 0..at { is_sound(lines, done) and has_line(cuts, done, lines[done]) }
+
     if line is :share(_, 0) { fail :zero_whole(at) }
     if line is :share(0, _) { fail :zero_share(at) }
 
@@ -68,8 +74,15 @@ pub fn Ladder.new(lines: [Line]) -> Ladder fails LadderError {
 }
 
 pub fn Ladder.standing(self, record: Ratio) -> Standing {
+  claim result.step == step_of(self, record)
+
   var step: u8 = 0
-  for cut in 0..2 * @size { step += u8(Int(is_past(record, @cuts[cut]))) }
+  for cut in 0..2 * @size {
+    invariant step == cuts_passed(self, record, cut)
+
+    step += u8(Int(is_past(record, @cuts[cut])))
+  }
+
   Standing { step }
 }
 
@@ -78,6 +91,10 @@ pub const block_size = 64
 // Returns the steps of the block of users that starts at `at`, as far as there are any. A loop that
 // made Standings of them wouldn't be vectorized.
 pub inline fn block_steps(records: [Ratio], ladder: Ladder, at: Size) -> [u8; block_size] {
+  claim every k in 0..block_size {
+    if at + k < records.size { result[k] == step_of(ladder, records[at + k]) }
+  }
+
   var steps = [u8(0); block_size]
   if at + block_size > records.size {
     for k in 0..records.size - at { steps[k] = ladder.standing(records[at + k]).step }
@@ -88,6 +105,8 @@ pub inline fn block_steps(records: [Ratio], ladder: Ladder, at: Size) -> [u8; bl
   block = records[at..at + block_size]
   var wide = [i16(0); block_size]
   for cut in 0..2 * ladder.size {
+    invariant every k in 0..block_size { wide[k] == cuts_passed(ladder, block[k], cut) }
+
     for k in 0..block_size {
       wide[k] -= if is_past(block[k], ladder.cuts[cut]) { -1 } else { 0 }
     }
@@ -112,5 +131,64 @@ pub fn threshold_of(line: Line) -> Threshold {
   match line {
     :share(part, whole) => Threshold.at_least(part, whole)
     :over_limit => Threshold.over_limit()
+  }
+}
+
+// The rules for a ladder's lines.
+pub spec fn is_ladder(lines: [Line]) -> Bool {
+  1 <= lines.size <= 8 and every at in 0..lines.size { is_sound(lines, at) }
+}
+
+spec fn is_sound(lines: [Line], at: Int) -> Bool {
+  require 0 <= at < lines.size
+
+  lines[at] is not :share(0, _)
+    and lines[at] is not :share(_, 0)
+    and (at == 0 or lowest_bits(lines[at - 1]) < lowest_bits(lines[at]))
+}
+
+// The bits of the lowest record that a line matches in a scan.
+pub spec fn lowest_bits(line: Line) -> Int {
+  match line {
+    :share(part, whole) => Ratio.pack(part, whole).bits()
+    :over_limit => Threshold.over_limit().lowest.bits()
+  }
+}
+
+pub spec fn is_made_of(ladder: Ladder, lines: [Line]) -> Bool {
+  ladder.size == lines.size and every at in 0..lines.size { has_line(ladder.cuts, at, lines[at]) }
+}
+
+spec fn has_line(cuts: [i16; 2 * max_lines], at: Int, line: Line) -> Bool {
+  0 <= at < max_lines
+    and cuts[2 * at] == lowest_bits(line) - 1
+    and cuts[2 * at + 1] == lowest_bits(line) - Int(line is :over_limit)
+}
+
+pub spec fn step_of(ladder: Ladder, record: Ratio) -> Int {
+  cuts_passed(ladder, record, 2 * ladder.size)
+}
+
+// How many of the ladder's first `count` cuts the record is past.
+spec fn cuts_passed(ladder: Ladder, record: Ratio, count: Int) -> Int {
+  require 0 <= count <= 2 * max_lines
+  decreases count
+
+  claim 0 <= result <= count
+
+  if count == 0 { return 0 }
+  cuts_passed(ladder, record, count - 1) + Int(is_past(record, ladder.cuts[count - 1]))
+}
+
+// The cuts are in order, so the ones that a record is past are the first ones.
+pub proof fn first_cuts_are_passed(ladder: Ladder, record: Ratio) {
+  claim every cut in 0..2 * ladder.size {
+    is_past(record, ladder.cuts[cut]) == (cut < step_of(ladder, record))
+  }
+
+  prove every count in 0..2 * ladder.size + 1 {
+    every cut in 0..count {
+      is_past(record, ladder.cuts[cut]) == (cut < cuts_passed(ladder, record, count))
+    }
   }
 }
