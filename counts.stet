@@ -2,7 +2,7 @@
 
 must not panic
 
-import ./ladders { Ladder, is_past, max_lines }
+import ./ladders { Ladder, is_past, max_lines, step_of }
 import ./ratio { Ratio }
 
 // How many users are at one level, and how many of those are borderline.
@@ -14,11 +14,35 @@ pub type Counts = [LevelCount; max_lines + 1]
 // With vectors, it's much quicker to count the records past each cut than to sort them into levels.
 // A level's users are then the difference between two of those counts.
 pub fn count(records: [Ratio], ladder: Ladder) -> Counts {
+  claim every level, counted in result { is_count(records, ladder, level, counted) }
+  claim never allocates
+  claim never frees
+
   past = count_past_cuts(records, ladder)
+  prove every cut in 0..2 * ladder.size { past[cut] == users_above(records, ladder, cut) } by {
+    past_is_above(records, ladder, cut)
+  }
+
+  prove every level in 0..max_lines + 1 {
+    users_at(records, ladder, level)
+        == users_above(records, ladder, 2 * level - 2) - users_above(records, ladder, 2 * level)
+      and borderline_at(records, ladder, level)
+        == users_above(records, ladder, 2 * level - 2) - users_above(records, ladder, 2 * level - 1)
+  } by {
+    levels_are_differences(records, ladder, level)
+  }
 
   var counts = [LevelCount { users: 0, borderline: 0 }; max_lines + 1]
   counts[0].users = records.size - past[0]
   for line in 0..ladder.size {
+    invariant every level, counted in counts {
+      if level <= line {
+        is_count(records, ladder, level, counted)
+      } else {
+        counted.users == 0 and counted.borderline == 0
+      }
+    }
+
     above = if line + 1 < ladder.size { past[2 * line + 2] } else { 0 }
     counts[line + 1] = LevelCount {
       users: past[2 * line] - above,
@@ -34,8 +58,15 @@ const chunk_size = 512
 const prefetch_distance = 4096
 
 simd fn count_past_cuts(records: [Ratio], ladder: Ladder) -> [Size; 2 * max_lines] {
+  claim every cut in 0..2 * ladder.size { result[cut] == users_past(records, ladder.cuts[cut]) }
+
   var past: [Size; 2 * max_lines] = [0; 2 * max_lines], at: Size = 0
   while at + chunk_size <= records.size {
+    invariant at <= records.size
+    invariant every cut in 0..2 * ladder.size {
+      past[cut] == users_past(records[..at], ladder.cuts[cut])
+    }
+
     for k in 0..chunk_size / 32 { records.prefetch(at + prefetch_distance + 32 * k) }
     chunk = records[at..at + chunk_size]
     for cut in 0..2 * ladder.size { past[cut] += count_past(chunk, ladder.cuts[cut]) }
@@ -49,6 +80,8 @@ simd fn count_past_cuts(records: [Ratio], ladder: Ladder) -> [Size; 2 * max_line
 inline fn count_past(chunk: [Ratio], cut: i16) -> i16 {
   require chunk.size <= chunk_size
 
+  claim result == users_past(chunk, cut)
+
   // A vector's comparison gives -1 for true.
   var negated: i16 = 0
   for record in chunk {
@@ -56,4 +89,50 @@ inline fn count_past(chunk: [Ratio], cut: i16) -> i16 {
   }
 
   -negated
+}
+
+spec fn users_past(records: [Ratio], cut: i16) -> Int {
+  records.count(record => is_past(record, cut))
+}
+
+// How many users stand above this step.
+spec fn users_above(records: [Ratio], ladder: Ladder, step: Int) -> Int {
+  claim if step < 0 { result == records.size }
+  claim if step >= 2 * ladder.size { result == 0 }
+
+  records.count(record => step_of(ladder, record) > step)
+}
+
+pub spec fn users_at(records: [Ratio], ladder: Ladder, level: Int) -> Int {
+  records.count(record => ladder.standing(record).level() == level)
+}
+
+pub spec fn borderline_at(records: [Ratio], ladder: Ladder, level: Int) -> Int {
+  records.count(
+    record => ladder.standing(record).level() == level and ladder.standing(record).is_borderline()
+  )
+}
+
+pub spec fn is_count(records: [Ratio], ladder: Ladder, level: Int, counted: LevelCount) -> Bool {
+  counted.users == users_at(records, ladder, level)
+    and counted.borderline == borderline_at(records, ladder, level)
+}
+
+proof fn past_is_above(records: [Ratio], ladder: Ladder, cut: Int) {
+  require 0 <= cut < 2 * ladder.size
+
+  claim users_past(records, ladder.cuts[cut]) == users_above(records, ladder, cut)
+
+  prove every record in records {
+    is_past(record, ladder.cuts[cut]) == (step_of(ladder, record) > cut)
+  } by {
+    ladders.first_cuts_are_passed(ladder, record)
+  }
+}
+
+proof fn levels_are_differences(records: [Ratio], ladder: Ladder, level: Int) {
+  claim users_at(records, ladder, level)
+    == users_above(records, ladder, 2 * level - 2) - users_above(records, ladder, 2 * level)
+  claim borderline_at(records, ladder, level)
+    == users_above(records, ladder, 2 * level - 2) - users_above(records, ladder, 2 * level - 1)
 }

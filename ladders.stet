@@ -92,7 +92,7 @@ pub const block_size = 64
 // made Standings of them wouldn't be vectorized.
 pub inline fn block_steps(records: [Ratio], ladder: Ladder, at: Size) -> [u8; block_size] {
   claim every k in 0..block_size {
-    if at + k < records.size { result[k] == step_of(ladder, records[at + k]) }
+    result[k] == if at + k < records.size { step_of(ladder, records[at + k]) } else { 0 }
   }
 
   var steps = [u8(0); block_size]

@@ -4,7 +4,7 @@ must not panic
 
 import masks
 
-import ./ladders { Ladder, Standing, block_size, with_step }
+import ./ladders { Ladder, Standing, block_size, step_of, with_step }
 import ./ratio { Ratio }
 import ./scans { Batch }
 
@@ -26,8 +26,17 @@ pub fn look_singly(
 ) -> Batch {
   require from <= records.size, found.size > 0, memory.size == records.size
 
+  claim never allocates
+  claim never frees
+  claim is_look(records, ladder, old memory, memory, from, old found, found, result)
+
   var count: Size = 0
   for user in from..records.size {
+    invariant count <= found.size
+    invariant lists(records, ladder, old memory, from, user, found[..count])
+    invariant remembers(records, ladder, old memory, from, user, memory)
+    invariant every k in count..found.size { found[k] == (old found)[k] }
+
     present = ladder.standing(records[user])
     if is_listed(memory[user], present) {
       if count == found.size { return Batch { count, next: user } }
@@ -54,9 +63,16 @@ pub simd fn look_blocks(
   require from <= records.size, found.size > 0, memory.size == records.size
 
   claim same as look_singly
+  claim never allocates
+  claim never frees
 
   var count: Size = 0, at = from
   while at < records.size {
+    invariant from <= at <= records.size and count <= found.size
+    invariant count == look_singly.after(at - from).count
+    invariant found == look_singly.after(at - from).found
+    invariant memory == look_singly.after(at - from).memory
+
     records.prefetch(at + prefetch_distance)
     records.prefetch(at + prefetch_distance + block_size / 2)
     memory.prefetch(at + prefetch_distance)
@@ -64,14 +80,50 @@ pub simd fn look_blocks(
     end = min(at + block_size, records.size)
     steps = ladders.block_steps(records, ladder, at)
     var unlisted = block_mask(memory, steps, at)
+
+    // For the proof: the users before `next` are done, and the mask has the block's others to list.
+    spec var next = at
     while unlisted != 0 {
+      invariant at <= next <= end and count <= found.size
+      invariant count == look_singly.after(next - from).count
+      invariant found == look_singly.after(next - from).found
+      invariant memory == look_singly.after(next - from).memory
+      invariant every k in 0..block_size {
+        has_bit(unlisted, k) == (next <= at + k and is_due(records, ladder, memory, at + k))
+      }
+
       user = at + masks.first_set_bit(unlisted)
+
+      // The single look passes over the users in between, and lists none of them.
+      prove next <= user < end and is_due(records, ladder, memory, user)
+      prove every i in next..user {
+        not has_bit(unlisted, i - at) and not is_due(records, ladder, memory, i)
+      }
+
+      prove every i in next..user + 1 {
+        count == look_singly.after(i - from).count
+          and found == look_singly.after(i - from).found
+          and memory == look_singly.after(i - from).memory
+      }
+
       if count == found.size { return Batch { count, next: user } }
       present = with_step(steps[user - at])
       found[count] = Move { user, remembered: memory[user], present }
       memory[user] = present
       count += 1
       unlisted = masks.clear_first_set_bit(unlisted)
+      spec next = user + 1
+    }
+
+    // The single look lists nobody in the rest of the block either.
+    prove every i in next..end {
+      not has_bit(unlisted, i - at) and not is_due(records, ladder, memory, i)
+    }
+
+    prove every i in next..end + 1 {
+      count == look_singly.after(i - from).count
+        and found == look_singly.after(i - from).found
+        and memory == look_singly.after(i - from).memory
     }
 
     at = end
@@ -82,6 +134,12 @@ pub simd fn look_blocks(
 
 // Returns a mask whose bit k is set if there's a user at + k, and they should be listed.
 inline fn block_mask(memory: [Standing], steps: [u8; block_size], at: Size) -> u64 {
+  proved require every k in 0..block_size { steps[k] <= 2 * ladders.max_lines }
+
+  claim every k in 0..block_size {
+    has_bit(result, k) == (at + k < memory.size and is_listed(memory[at + k], with_step(steps[k])))
+  }
+
   if at + block_size <= memory.size {
     block = memory[at..at + block_size]
     low = masks.bitmask_x32(k => is_listed(block[k], with_step(steps[k])))
@@ -100,4 +158,66 @@ inline fn block_mask(memory: [Standing], steps: [u8; block_size], at: Size) -> u
 // A borderline user can cross their line without their record changing, so they're always listed.
 fn is_listed(remembered: Standing, present: Standing) -> Bool {
   present != remembered or present.is_borderline()
+}
+
+// Whether a look should list this user.
+pub spec fn is_due(records: [Ratio], ladder: Ladder, memory: [Standing], user: Int) -> Bool {
+  0 <= user < min(records.size, memory.size)
+    and (step_of(ladder, records[user]) != memory[user].step
+      or step_of(ladder, records[user]) % 2 == 1)
+}
+
+// Whether `moves` has an entry for each user in from..to who is due, in order, and no others.
+pub spec fn lists(
+  records: [Ratio],
+  ladder: Ladder,
+  memory: [Standing],
+  from: Int,
+  to: Int,
+  moves: [Move],
+) -> Bool {
+  moves.map(move => Int(move.user))
+      == range_list(from, to).filter(user => is_due(records, ladder, memory, user))
+    and every move in moves {
+      move.user < min(records.size, memory.size)
+        and move.remembered == memory[move.user]
+        and move.present.step == step_of(ladder, records[move.user])
+    }
+}
+
+// Whether the memory has the present standings of the users in from..to, and is otherwise as
+// before.
+pub spec fn remembers(
+  records: [Ratio],
+  ladder: Ladder,
+  before: [Standing],
+  from: Int,
+  to: Int,
+  memory: [Standing],
+) -> Bool {
+  memory.size == records.size and before.size == records.size and every user in 0..records.size {
+    memory[user].step
+      == if from <= user < to { step_of(ladder, records[user]) } else { before[user].step }
+  }
+}
+
+// All that a call of a look does.
+pub spec fn is_look(
+  records: [Ratio],
+  ladder: Ladder,
+  memory_before: [Standing],
+  memory: [Standing],
+  from: Int,
+  found_before: [Move],
+  found: [Move],
+  batch: Batch,
+) -> Bool {
+  batch.count <= found.size
+    and found.size == found_before.size
+    and from <= batch.next <= records.size
+    and lists(records, ladder, memory_before, from, batch.next, found[..batch.count])
+    and remembers(records, ladder, memory_before, from, batch.next, memory)
+    and found[batch.count..] == found_before[batch.count..]
+    and (batch.next == records.size
+      or (batch.count == found.size and is_due(records, ladder, memory_before, batch.next)))
 }

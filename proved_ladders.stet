@@ -1,8 +1,11 @@
 // Rules about ladders and looks, in terms of a ladder's lines and a user's full-precision numbers.
 // Like proved.stet, this file is only here for its proofs.
-import ./ladders { Ladder, Line, is_ladder, is_made_of, lowest_bits }
-import ./proved { has_reached }
+import ./ladders { Ladder, Line, Standing, is_ladder, is_made_of }
+import ./looks { Move }
+import ./proved { Account, has_reached }
 import ./ratio { Ratio, Threshold }
+import ./scans { Batch }
+import ./usage_ratios
 
 // Whether a scan for this line lists the record.
 spec fn matches(line: Line, record: Ratio) -> Bool {
@@ -83,4 +86,125 @@ proof fn count_of_first(lines: [Line], count: Int, test: fn(Line) -> Bool) {
   claim lines.count(test) == count
 
   prove every end in 0..lines.size + 1 { lines[..end].count(test) == min(end, count) }
+}
+
+spec fn is_among(moves: [Move], user: Int) -> Bool {
+  any move in moves { move.user == user }
+}
+
+// What `is_look` means to a caller, who only has the public calls.
+pub fn look_once(
+  records: [Ratio],
+  ladder: Ladder,
+  edit memory: [Standing],
+  from: Size,
+  edit found: [Move],
+) -> Batch {
+  require from <= records.size, found.size > 0, memory.size == records.size
+
+  claim every user, record in records {
+    is_among(found[..result.count], user)
+      == (from <= user < result.next
+        and (ladder.standing(record) != (old memory)[user]
+          or ladder.standing(record).is_borderline()))
+  }
+
+  claim every user, record in records {
+    memory[user]
+      == if is_among(found[..result.count], user) {
+        ladder.standing(record)
+      } else {
+        (old memory)[user]
+      }
+  }
+
+  claim every move in found[..result.count] {
+    move.remembered == (old memory)[move.user]
+      and move.present == ladder.standing(records[move.user])
+  }
+
+  claim every at in 1..result.count { found[at - 1].user < found[at].user }
+
+  // So going through the batches comes to an end.
+  claim result.next == records.size or result.next > from
+
+  spec before = copy memory
+  batch = usage_ratios.look(records, ladder, edit memory, from, edit found)
+  proof who_is_listed(records, ladder, before, from, batch.next, found[..batch.count])
+  batch
+}
+
+proof fn who_is_listed(
+  records: [Ratio],
+  ladder: Ladder,
+  memory: [Standing],
+  from: Int,
+  to: Int,
+  moves: [Move],
+) {
+  require 0 <= from <= to <= records.size, looks.lists(records, ladder, memory, from, to, moves)
+
+  claim every user in 0..records.size {
+    is_among(moves, user) == (from <= user < to and looks.is_due(records, ladder, memory, user))
+  }
+
+  claim every at in 1..moves.size { moves[at - 1].user < moves[at].user }
+
+  users = moves.map(move => Int(move.user))
+  prove every user in 0..records.size { is_among(moves, user) == users.has(user) }
+  prove every user in 0..records.size {
+    users.has(user) == (from <= user < to and looks.is_due(records, ladder, memory, user))
+  }
+
+  prove every at in 1..users.size { users[at - 1] < users[at] }
+}
+
+// Whether an entry can be that of a user who had this true level when a look last passed them.
+spec fn stands_for(entry: Standing, level: Int) -> Bool {
+  entry.is_borderline() or entry.level() == level
+}
+
+pub proof fn a_fresh_entry_is_level_zero() {
+  claim Standing.fresh().level() == 0 and not Standing.fresh().is_borderline()
+  claim stands_for(Standing.fresh(), 0)
+}
+
+// From full precision to the list. `last_levels` has each user's true level when a look last passed
+// them. Each batch leaves the memory as the next one requires it, whatever its ladder and accounts
+// are then, so this covers any series of batches that starts from fresh entries.
+pub fn no_crossing_is_missed(
+  accounts: [Account],
+  lines: [Line],
+  last_levels: [Int],
+  edit memory: [Standing],
+  from: Size,
+  edit found: [Move],
+) -> Batch {
+  require from <= accounts.size, found.size > 0
+  require memory.size == accounts.size, last_levels.size == accounts.size
+  proved require is_ladder(lines)
+  proved require every user, entry in memory { stands_for(entry, last_levels[user]) }
+
+  claim succeeds
+  claim if succeeds {
+    every user, account in accounts {
+      level = true_level(lines, account.usage, account.limit)
+      if from <= user < result.next {
+        stands_for(memory[user], level)
+          and (level == last_levels[user] or is_among(found[..result.count], user))
+      } else {
+        stands_for(memory[user], last_levels[user])
+      }
+    }
+  }
+
+  ladder = Ladder.new(lines)
+  records = accounts.map(account => Ratio.pack(account.usage, account.limit))
+  prove every user, account in accounts {
+    stands_for(ladder.standing(records[user]), true_level(lines, account.usage, account.limit))
+  } by {
+    level_is_true_unless_borderline(lines, ladder, account.usage, account.limit)
+  }
+
+  look_once(records, ladder, edit memory, from, edit found)
 }

@@ -77,8 +77,25 @@ pub fn look(
 ) -> Batch {
   require from <= records.size, found.size > 0, memory.size == records.size
 
+  // This allows only one answer. With `same as` here, a caller would have to prove the `require`.
+  claim looks.is_look(records, ladder, old memory, memory, from, old found, found, result)
+
+  claim never panics
+  claim terminates
+  claim never allocates
+  claim never frees
+
   looks.look_blocks(records, ladder, edit memory, from, edit found)
 }
 
 // Counts the users at each level, from 0 to `ladder.size`. The counts above that are zero.
-pub fn count(records: [Ratio], ladder: Ladder) -> Counts { counts.count(records, ladder) }
+pub fn count(records: [Ratio], ladder: Ladder) -> Counts {
+  claim every level, counted in result { counts.is_count(records, ladder, level, counted) }
+
+  claim never panics
+  claim terminates
+  claim never allocates
+  claim never frees
+
+  counts.count(records, ladder)
+}
