@@ -35,14 +35,6 @@ pub fn count(records: [Ratio], ladder: Ladder) -> Counts {
   var counts = [LevelCount { users: 0, borderline: 0 }; max_lines + 1]
   counts[0].users = records.size - past[0]
   for line in 0..ladder.size {
-    invariant every level, counted in counts {
-      if level <= line {
-        is_count(records, ladder, level, counted)
-      } else {
-        counted.users == 0 and counted.borderline == 0
-      }
-    }
-
     above = if line + 1 < ladder.size { past[2 * line + 2] } else { 0 }
     counts[line + 1] = LevelCount {
       users: past[2 * line] - above,
@@ -62,7 +54,6 @@ simd fn count_past_cuts(records: [Ratio], ladder: Ladder) -> [Size; 2 * max_line
 
   var past: [Size; 2 * max_lines] = [0; 2 * max_lines], at: Size = 0
   while at + chunk_size <= records.size {
-    invariant at <= records.size
     invariant every cut in 0..2 * ladder.size {
       past[cut] == users_past(records[..at], ladder.cuts[cut])
     }

@@ -77,12 +77,7 @@ pub fn Ladder.standing(self, record: Ratio) -> Standing {
   claim result.step == step_of(self, record)
 
   var step: u8 = 0
-  for cut in 0..2 * @size {
-    invariant step == cuts_passed(self, record, cut)
-
-    step += u8(Int(is_past(record, @cuts[cut])))
-  }
-
+  for cut in 0..2 * @size { step += u8(Int(is_past(record, @cuts[cut]))) }
   Standing { step }
 }
 

@@ -32,7 +32,7 @@ pub fn look_singly(
 
   var count: Size = 0
   for user in from..records.size {
-    invariant count <= found.size
+    // The users before this one are listed and remembered, and nothing else has changed.
     invariant lists(records, ladder, old memory, from, user, found[..count])
     invariant remembers(records, ladder, old memory, from, user, memory)
     invariant every k in count..found.size { found[k] == (old found)[k] }

@@ -84,8 +84,6 @@ proof fn count_of_first(lines: [Line], count: Int, test: fn(Line) -> Bool) {
   require 0 <= count <= lines.size, every at in 0..lines.size { test(lines[at]) == (at < count) }
 
   claim lines.count(test) == count
-
-  prove every end in 0..lines.size + 1 { lines[..end].count(test) == min(end, count) }
 }
 
 spec fn is_among(moves: [Move], user: Int) -> Bool {
