@@ -183,7 +183,7 @@ pub fn no_crossing_is_missed(
   proved require is_ladder(lines)
   proved require every user, entry in memory { stands_for(entry, last_levels[user]) }
 
-  claim succeeds
+  claim succeeds and (result.next == accounts.size or result.next > from)
   claim if succeeds {
     every user, account in accounts {
       level = true_level(lines, account.usage, account.limit)
