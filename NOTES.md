@@ -26,4 +26,4 @@ These are for ladders, looks and counts.
 - A share of a zero whole, such as 1/0, is refused in the same way, and doesn't panic as it does in `at_least`, since ladders come from settings.
 - A look lists each user whose standing differs from the remembered one, or who is borderline now. It changes the memory of nobody else. Standings are compared as they are, even if the ladder has changed.
 - A memory takes at most one byte for each user.
-- With ten million users, a count, or a look that lists few of them, takes no more than about five times as long as a scan that lists nobody.
+- With ten million users and three lines, a count, or a look that lists few of them, takes no more than about five times as long as a scan that lists nobody.

@@ -1,6 +1,6 @@
 # usage_ratios
 
-Packs each user's usage-to-limit ratio into a 16-bit record, so that a metering service can scan millions of users in a millisecond or two and read full precision only for those who are over a limit or near one. Packing rounds upward, so nobody who is over a limit appears to be under it.
+Packs each user's usage-to-limit ratio into a 16-bit record, so that a metering service can scan millions of users in a millisecond or two and read full precision only for those who are over a limit or near one. Packing rounds upward, so nobody who is over a limit appears to be under it. A *look* lists only the users who have crossed a line since the last one.
 
 Add it to a program with `stet add PATH/TO/THIS/FOLDER metering/usage_ratios`.
 
@@ -32,7 +32,57 @@ fn main() {
 | `scan(records, threshold, from, edit found)` | Writes the matching users to `found`, in increasing order, and returns a `Batch { count, next }`. **Call it again from `next` until that's `records.size`,** since it stops when a user doesn't fit. It tests many records at a time, with vector instructions. |
 | `scan_pairs(…)` | Does the same, but reads two records at a time and tests both with one addition. On a long list, vector instructions do that to many pairs at once. |
 
-demo/main.stet is a small service that uses the package. To run it: `stet build demo/main.stet -o tmp/demo && tmp/demo`.
+## Who has crossed a line
+A *ladder* has one to eight lines, lowest first. A user's *standing* on it is their *level*, which is how many lines their record matches, and whether they're *borderline*, which means that they pack the same as one of its shares. A look compares each standing with the one in a memory that you keep.
+
+```stet
+import metering/usage_ratios { Ladder, Move, Ratio, Standing }
+
+fn print_moves(records: [Ratio], ladder: Ladder, edit memory: [Standing]) {
+  var found = [Move {}; 256], from: Size = 0
+  while from < records.size {
+    batch = usage_ratios.look(records, ladder, edit memory, from, edit found)
+    for move in found[..batch.count] {
+      doubt = if move.present.is_borderline() { ", if full precision agrees" } else { "" }
+      Console.print("user {move.user}: {move.remembered.level()} to {move.present.level()}{doubt}")
+    }
+
+    from = batch.next
+  }
+}
+
+fn main() -> u8 {
+  ladder = Ladder.new([:share(80, 100), :share(90, 100), :over_limit]) catch e {
+    Log.line("bad settings: {e}")
+    return 2
+  }
+
+  var records = [Ratio.pack(500, 1000), Ratio.pack(850, 1000), Ratio.pack(1001, 1000)]
+  var memory = List.filled(records.size, Standing.fresh())
+  print_moves(records, ladder, edit memory)  // Users 1 and 2 go up, to levels 1 and 3.
+
+  records[0] = Ratio.pack(89_999, 100_000)
+  records[2] = Ratio.pack(0, 1000)
+  print_moves(records, ladder, edit memory)  // User 0 is borderline at 2, and user 2 drops to 0.
+
+  counts = usage_ratios.count(records, ladder)
+  Console.print("{counts[2].users} at level 2, {counts[2].borderline} borderline")  // 1 and 1.
+  0
+}
+```
+
+| Call | What it does |
+|-|-|
+| `Ladder.new(lines)` | A `Line` is `:share(part, whole)` or `:over_limit`, and matches what it does in a scan. It fails with a `LadderError` if there are no lines or more than eight, if either number of a share is zero, or if a line doesn't match fewer possible records than the one before it, as with 90% and then 90.001%. The error holds the line's position from zero, and its message counts from one. |
+| `ladder.size`, `ladder.standing(record)` | The number of lines, and where one record stands. |
+| `standing.level()`, `.is_borderline()` | Read a standing. `:over_limit` makes nobody borderline. |
+| `Standing.fresh()` | Level 0, not borderline. A memory is a list of standings, a byte each, with one for each record. Push a fresh one for a new user, or assign one to forget a user. Keep as many memories as you like. |
+| `look(records, ladder, edit memory, from, edit found)` | Writes a `Move { user, remembered, present }` for each user whose standing isn't the remembered one, or who is borderline now, and remembers the present one. It returns a `Batch`, as a scan does, and you may repack anyone between batches. If the ladder has changed, standings are compared as they are. |
+| `count(records, ladder)` | Returns a `LevelCount { users, borderline }` for each level from 0 to 8. Those above `ladder.size` are zero. |
+
+**Every look lists a borderline user,** since they can cross the share without their record changing. Their *true level*, which counts the lines that their exact usage and limit have reached, is their level or the one below. So read full precision for them, and keep the level that you last acted on, as the demo does.
+
+demo/main.stet is a small service that raises its alerts this way. To run it: `stet build demo/main.stet -o tmp/demo && tmp/demo`.
 
 ## Speed
 These times are for ten million users and a buffer of 1,024, on one core of a recent Xeon. With AVX-512, a scan takes little longer than just reading the records does.
@@ -50,7 +100,18 @@ Give a scan room for several hundred users. With room for fewer than 64, or fewe
 
 Both scans are written for vector instructions. In Wasm, they take up to 1 ms to list 1% of a million users. **Avoid them in JavaScript,** where that takes about 17 ms, or twice as long as a loop over full-precision records. There, a plain loop that calls `threshold.matches` takes about 4 ms.
 
-bench/rounds.stet prints the table's times, and bench/unusual.stet times tiny lists, tiny buffers, and lists where nobody or everybody matches. Build them as the demo is built.
+The next times are the best of 30, but for the first look, which ran once. There are ten million users, user n has used n modulo 1,000 of a limit of 1,000, and the ladder is 80%, 90% and over the limit.
+
+| Job | With AVX-512 | With AVX2 |
+|-|-|-|
+| A scan that lists nobody | 0.8 ms | 0.8 ms |
+| A first look, which lists 2,000,000 users | 8 ms | 9 ms |
+| A second look, which lists 20,000 | 1.6 ms | 2.2 ms |
+| A count | 1.5 ms | 1.4 ms |
+
+Each line adds to the time. With eight, a second look takes 3.5 ms with AVX-512 and 6 ms with AVX2, and a count takes about 4 ms. Looks and counts are written for vector instructions too, so avoid them in JavaScript.
+
+bench/rounds.stet prints the first table's times, and bench/crossings.stet the second's. bench/unusual.stet times tiny lists, tiny buffers, and lists where nobody or everybody matches. Build them as the demo is built.
 
 ## What's proved
 These hold for every usage, limit and list of records.
@@ -73,10 +134,20 @@ These hold for every usage, limit and list of records.
 - No scan allocates or frees memory, **except in JavaScript, where scans do allocate.** To have a native or Wasm release of your own program check this again, put `claim never allocates` and `claim never frees` on the function that calls the scan.
 - Packing never panics. A scan that passes the checks below never panics, and always returns.
 
-The proofs are about the source, and trust the compiler and Stet's standard library, including its floats. They say nothing of speed, of which instructions read the records, or of running out of stack. The claims on a call are beside it, and those that go from a usage and a limit to a float, a match or a finished list are in proved.stet.
+These hold for every ladder and memory too.
+- `Ladder.new` accepts exactly the lines that the table above allows.
+- A standing's level is the number of lines that match the record in a scan, and it's borderline exactly when the record packs the same as a share.
+- A user's true level is their level, or if they're borderline, it may be one less.
+- A batch of a look lists exactly the users that it passes whose standing isn't the remembered one or is borderline, in increasing order, with both standings. It remembers their present standings, and leaves everyone else's memory and the unused part of the buffer as they were. It stops early only at a user who should be listed and doesn't fit.
+- No crossing is missed. If a user's true level isn't what it was when a look last passed them, the next look that passes them with that memory lists them, even if the ladder has changed. A fresh entry counts as true level 0. That's proved of one batch, which also leaves the memory as the next batch needs it. It supposes that you put only fresh entries into a memory yourself.
+- A count gives exactly how many users are at each level, and how many of those are borderline.
+- No look or count allocates or frees memory, except in JavaScript. A count, or a look that passes the checks below, never panics and always returns.
+
+The proofs are about the source, and trust the compiler and Stet's standard library, including its floats. They say nothing of speed, of which instructions read the records, or of running out of stack. The claims on a call are beside it, and those that go from a usage and a limit to a float, a match or a finished list are in proved.stet. Those about true levels and crossings are in proved_ladders.stet.
 
 ## What's only tested, or checked at run time
-- That a record takes two bytes is tested.
-- The compiled scans are tested on ten million users, by test/ten_million.stet. That only tries the vector instructions of the machine that runs it.
-- A scan panics if `found` has no room or `from` is past the end of the records, and `at_least` panics if its second number is zero. Those are checked on every call, and tested for both scans and for `at_least`.
-- Nothing checks that you repack. A scan only knows what was last packed.
+- That a record takes two bytes, and a standing one, is tested.
+- Which reason a refused ladder gives, and its message, are tested.
+- The compiled scans are tested on ten million users, by test/ten_million.stet, and looks and counts by test/ten_million_looks.stet. Those only try the vector instructions of the machine that runs them.
+- A scan or a look panics if `found` has no room or `from` is past the end of the records. A look also panics if the memory and the records differ in length, and `at_least` panics if its second number is zero. Those are checked on every call, and tested for both scans, for looks and for `at_least`.
+- Nothing checks that you repack. A scan, a look or a count only knows what was last packed.
