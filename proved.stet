@@ -1,10 +1,15 @@
 // Rules about several calls, in terms of a user's full-precision numbers. This file is only here
 // for its proofs, and the package's users can't import it.
+
+part proved_ladders
+
 import half { F16 }
 
 import ./halves { is_at_least, is_finite, is_infinity, units }
+import ./ladders { Ladder, Line, Standing, is_ladder, is_made_of }
+import ./looks { Move }
 import ./ratio { Ratio, Threshold, steps_of }
-import ./scans { matching_users }
+import ./scans { Batch, matching_users }
 import ./usage_ratios
 
 // The claims on `Ratio.pack` measure a record with ratio.stet's own constants. These measure the

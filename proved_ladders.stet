@@ -1,11 +1,6 @@
 // Rules about ladders and looks, in terms of a ladder's lines and a user's full-precision numbers.
-// Like proved.stet, this file is only here for its proofs.
-import ./ladders { Ladder, Line, Standing, is_ladder, is_made_of }
-import ./looks { Move }
-import ./proved { Account, has_reached }
-import ./ratio { Ratio, Threshold }
-import ./scans { Batch }
-import ./usage_ratios
+
+part of proved
 
 // Whether a scan for this line lists the record.
 spec fn matches(line: Line, record: Ratio) -> Bool {
@@ -60,7 +55,7 @@ pub proof fn level_is_true_unless_borderline(
     matches(lines[at], record)
       == (is_reached(lines[at], usage, limit) or packs_the_same(lines[at], record))
   } by {
-    if lines[at] is :share(part, whole) { proved.who_a_share_matches(usage, limit, part, whole) }
+    if lines[at] is :share(part, whole) { who_a_share_matches(usage, limit, part, whole) }
   }
 
   is_short = standing.is_borderline() and not is_reached(lines[standing.level() - 1], usage, limit)
