@@ -1,7 +1,7 @@
 # Notes
 
 ## Open questions about the spec
-None.
+1. **Is it all right that the first look after a load lists everyone who was saved at level 8?** A loaded memory should count as the one that was saved, with two users in a byte. But there are 17 standings (level 0, and levels 1 to 8 with or without being borderline), and a byte can't hold all 289 pairs of them. Forgetting that a user was borderline would break rule 7. So a user at level 8 always comes back borderline, and may be listed once without having moved. Only a ladder of eight lines has that level. To bring every memory back exactly would take more than half a byte for each user.
 
 ## Rules that must always hold
 1. A packed ratio is never below the true ratio, so nobody who is over a limit appears to be under it.
@@ -10,8 +10,10 @@ None.
 4. A scan misses nobody who is over their limit, or as near to it as I asked.
 5. A scan that reads two records at a time lists exactly the users that a one-at-a-time scan lists, in the same order.
 6. A scan never touches the heap, except in JavaScript.
-7. No crossing is missed. If a user's true level, as last packed, isn't what it was when a look last passed them, the next look that passes them with that memory lists them. A true level counts the lines that the exact usage and limit have reached, and a fresh entry counts as true level 0.
+7. No crossing is missed. If a user's true level, as last packed, isn't what it was when a look last passed them, the next look that passes them with that memory lists them. A true level counts the lines that the exact usage and limit have reached, and a fresh entry counts as true level 0. A loaded memory counts as the one that was saved.
 8. Looks and counts never touch the heap, except in JavaScript.
+9. Every user comes back from saving and loading at the level that they were saved at.
+10. Saving and loading never touch the heap, except in JavaScript.
 
 ## Other rules
 The owner has settled these, for scans, looks and counts alike.
@@ -27,3 +29,10 @@ These are for ladders, looks and counts.
 - A look lists each user whose standing differs from the remembered one, or who is borderline now. It changes the memory of nobody else. Standings are compared as they are, even if the ladder has changed.
 - A memory takes at most one byte for each user.
 - With ten million users and three lines, a count, or a look that lists few of them, takes no more than about five times as long as a scan that lists nobody.
+
+These are for saving and loading a memory.
+- A saved memory has two users in each byte and no header, and an odd user at the end has a byte alone. The layout is the same on every machine.
+- Saving leaves the memory as it was, and may be done between the batches of a look. It panics if the buffer isn't exactly the right size.
+- Loading overwrites every entry with the standing that was saved, except that a user at level 8 always comes back borderline. A fresh entry comes back fresh.
+- Loading fails if there are too few bytes or too many, or if saving could never have written them. The failure says why, and the memory is left as it was.
+- Neither needs records or a ladder, and the caller reads and writes the files.
