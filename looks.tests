@@ -4,23 +4,10 @@ import tasks
 
 import ./ladders { Line }
 import ./samples {
-  any_lines, edge_records, model_standing, packed, percents, six_users, usual_ladder, written,
+  any_lines, described, edge_records, fresh, look_once, model_standing, packed, percents, six_users,
+  usual_ladder, written,
 }
 import ./usage_ratios { look }
-
-fn fresh(users: Size) -> List<Standing> { List.filled(users, Standing.fresh()) }
-
-fn described(moves: [Move]) -> List<Text> {
-  moves.map(move => "{move.user}: {written(move.remembered)} to {written(move.present)}")
-}
-
-// Looks at everyone, in one batch with room for eight.
-fn look_once(records: [Ratio], ladder: Ladder, edit memory: [Standing]) -> List<Text> {
-  var found = [Move {}; 8]
-  batch = look(records, ladder, edit memory, 0, edit found)
-  expect batch.next == records.size
-  described(found[..batch.count])
-}
 
 test "a look lists who has gone up or down since the last one" {
   var records = six_users(), memory = fresh(6)

@@ -1,8 +1,10 @@
-// What the tests of ladders, looks and counts share.
+// What the tests of ladders, looks, counts and saving share.
 import random
 
 import ./ladders { Ladder, Line, Standing }
+import ./looks { Move }
 import ./ratio { Ratio, Threshold }
+import ./usage_ratios { look }
 
 pub fn percents(parts: [u64]) -> List<Line> { parts.map(part => Line.share(part, 100)) }
 
@@ -19,6 +21,20 @@ pub fn six_users() -> List<Ratio> {
 // A standing is written as its level, with "b" if it's borderline.
 pub fn written(standing: Standing) -> Text {
   "{standing.level()}{if standing.is_borderline() { "b" } else { "" }}"
+}
+
+pub fn fresh(users: Size) -> List<Standing> { List.filled(users, Standing.fresh()) }
+
+pub fn described(moves: [Move]) -> List<Text> {
+  moves.map(move => "{move.user}: {written(move.remembered)} to {written(move.present)}")
+}
+
+// Looks at everyone, in one batch with room for eight.
+pub fn look_once(records: [Ratio], ladder: Ladder, edit memory: [Standing]) -> List<Text> {
+  var found = [Move {}; 8]
+  batch = look(records, ladder, edit memory, 0, edit found)
+  expect batch.next == records.size
+  described(found[..batch.count])
 }
 
 // Works a standing out from the scans' thresholds, and not from a Ladder.

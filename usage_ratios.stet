@@ -11,6 +11,7 @@ import ./counts
 import ./ladders
 import ./looks
 import ./ratio
+import ./saving
 import ./scans { matching_users }
 
 pub type Ratio = ratio.Ratio
@@ -98,4 +99,14 @@ pub fn count(records: [Ratio], ladder: Ladder) -> Counts {
   claim never frees
 
   counts.count(records, ladder)
+}
+
+// How many bytes a saved memory of this many users takes.
+pub fn saved_size(users: Size) -> Size { saving.saved_size(users) }
+
+// Writes `memory` to `bytes`, with two users in each. README.md gives the layout.
+pub fn save(memory: [Standing], edit bytes: [u8]) {
+  require bytes.size == saved_size(memory.size)
+
+  saving.save(memory, edit bytes)
 }
