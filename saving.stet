@@ -1,8 +1,21 @@
-// Saves a memory of standings as bytes, with two users in each.
+// Saves a memory of standings as bytes, with two users in each, and loads it again.
 
 must not panic
 
-import ./ladders { Standing }
+import ./ladders { Standing, with_step }
+
+// Why saved bytes were refused. A number is how many bytes the memory takes.
+pub type LoadError = too_few_bytes(Size) | too_many_bytes(Size) | bad_last_byte
+
+pub LoadError is Shown {
+  fn text(self) -> LogLine {
+    match self {
+      :too_few_bytes(size) => "there are too few bytes for this memory, which takes {size}"
+      :too_many_bytes(size) => "there are too many bytes for this memory, which takes {size}"
+      :bad_last_byte => "the last byte should hold one user, but its high four bits aren't zero"
+    }
+  }
+}
 
 pub fn saved_size(users: Size) -> Size { (users + 1) / 2 }
 
@@ -16,6 +29,25 @@ pub fn save(memory: [Standing], edit bytes: [u8]) {
   }
 
   if memory.size % 2 == 1 { bytes[pairs] = half_byte(memory[memory.size - 1]) }
+}
+
+pub fn load(bytes: [u8], edit memory: [Standing]) fails LoadError {
+  size = saved_size(memory.size)
+  if bytes.size < size { fail :too_few_bytes(size) }
+  if bytes.size > size { fail :too_many_bytes(size) }
+
+  // Saving can write any byte for a pair, so only an odd user's can be wrong. That user goes first,
+  // so that a failure changes nothing.
+  pairs = memory.size / 2
+  if memory.size % 2 == 1 {
+    if bytes[pairs] >= 16 { fail :bad_last_byte }
+    memory[memory.size - 1] = with_step(bytes[pairs])
+  }
+
+  for at in 0..pairs {
+    memory[2 * at] = with_step(bytes[at] % 16)
+    memory[2 * at + 1] = with_step(bytes[at] / 16)
+  }
 }
 
 // There are 17 steps, which is one too many, so level 8 is always saved as borderline. At worst,

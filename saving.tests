@@ -1,8 +1,11 @@
+import random
 import sim
 import tasks
 
-import ./ladders { with_step }
-import ./samples { fresh, look_once, six_users, usual_ladder, written }
+import ./ladders { Ladder }
+import ./looks { Move }
+import ./ratio { Ratio }
+import ./samples { described, fresh, look_once, percents, six_users, usual_ladder, written }
 import ./usage_ratios
 
 fn saved(memory: [Standing]) -> List<u8> {
@@ -11,6 +14,14 @@ fn saved(memory: [Standing]) -> List<u8> {
   usage_ratios.save(memory, edit bytes)
   bytes
 }
+
+fn restarted(memory: [Standing]) -> List<Standing> {
+  var loaded = fresh(memory.size)
+  usage_ratios.load(saved(memory), edit loaded)
+  loaded
+}
+
+fn levels(memory: [Standing]) -> List<Size> { memory.map(standing => standing.level()) }
 
 fn six_looked_at() -> List<Standing> {
   var memory = fresh(6)
@@ -45,4 +56,94 @@ test "saving panics unless the buffer is exactly the right size" {
   sim.allow_panics(1)
   (users, size) = each((6, 2), (6, 4), (5, 2), (0, 1), (1, 0))
   expect tasks.isolated(() => save_into(users, size)) fails tasks.StopReport { reason: :panic, .. }
+}
+
+test "after a restart, a look lists only those who moved" {
+  var records = six_users(), memory = restarted(six_looked_at())
+  expect levels(memory) == [0, 0, 1, 2, 3, 3]
+  expect look_once(records, usual_ladder(), edit memory).is_empty()
+
+  memory = restarted(six_looked_at())
+  records[1] = Ratio.pack(950, 1000)
+  records[4] = Ratio.pack(0, 1000)
+  expect look_once(records, usual_ladder(), edit memory) == ["1: 0 to 2", "4: 3 to 0"]
+}
+
+test "a memory may be saved between the batches of a look" {
+  var memory = fresh(6), found = [Move {}; 2]
+  _ = usage_ratios.look(six_users(), usual_ladder(), edit memory, 0, edit found)
+  expect described(found) == ["2: 0 to 1", "3: 0 to 2"]
+
+  memory = restarted(memory)
+  expect look_once(six_users(), usual_ladder(), edit memory) == ["4: 0 to 3", "5: 0 to 3"]
+}
+
+test "a memory of no users saves and loads" { expect restarted(fresh(0)).is_empty() }
+
+test "the wrong number of bytes changes nothing, and the right number overwrites every entry" {
+  var memory = six_looked_at()
+  expect usage_ratios.load([0, 0], edit memory) fails :too_few_bytes(3)
+  expect usage_ratios.load([0, 0, 0, 0], edit memory) fails :too_many_bytes(3)
+  expect memory == six_looked_at()
+
+  usage_ratios.load(saved(fresh(6)), edit memory)
+  expect memory == fresh(6)
+  expect look_once(six_users(), usual_ladder(), edit memory)
+    == ["2: 0 to 1", "3: 0 to 2", "4: 0 to 3", "5: 0 to 3"]
+}
+
+test "a last byte loads only if saving could have written it" {
+  users: Size = each(5, 6)
+  before = List.filled(users, with_step(7))
+  for last in 0..256 {
+    var memory = copy before
+    bytes = [0x21, 0x43, u8(last)]
+    if users == 5 and last > 0x0f {
+      expect usage_ratios.load(bytes, edit memory) fails :bad_last_byte
+      expect memory == before
+    } else {
+      usage_ratios.load(bytes, edit memory)
+      expect saved(memory) == bytes
+    }
+  }
+}
+
+fn message(error: LoadError) -> Text { "{error}" }
+
+test message {
+  :too_few_bytes(3)  => "there are too few bytes for this memory, which takes 3"
+  :too_many_bytes(0) => "there are too many bytes for this memory, which takes 0"
+  :bad_last_byte     => "the last byte should hold one user, but its high four bits aren't zero"
+}
+
+fn eight_lines() -> Ladder { Ladder.new(percents([10, 20, 30, 40, 50, 60, 70, 80])) }
+
+test "all nine levels come back, and only a user at level 8 is listed again, once" {
+  records = List.filled_by(9, user => Ratio.pack(u64(10 * user + 5), 100))
+  var memory = fresh(9)
+  _ = look_once(records, eight_lines(), edit memory)
+  expect saved(memory).size == 5
+
+  memory = restarted(memory)
+  expect levels(memory) == [0, 1, 2, 3, 4, 5, 6, 7, 8]
+  expect look_once(records, eight_lines(), edit memory) == ["8: 8b to 8"]
+  expect look_once(records, eight_lines(), edit memory).is_empty()
+}
+
+test "a borderline user who crosses their line during a restart is listed" {
+  line = each(1..=8)
+  var memory = fresh(1)
+  just_short = Ratio.pack(u64(line * 100_000 - 1), 1_000_000)
+  expect look_once([just_short], eight_lines(), edit memory) == ["0: 0 to {line}b"]
+
+  memory = restarted(memory)
+  expect look_once([Ratio.pack(u64(line * 10 + 5), 100)], eight_lines(), edit memory)
+    == ["0: {line}b to {line}"]
+}
+
+test "any standings come back as they were, but for level 8 being borderline" (seed: u64) {
+  var rng = random.new(seed)
+  memory = List.filled_by(rng.below(300), _ => with_step(u8(rng.below(17))))
+  expect restarted(memory).map(written)
+    == memory.map(standing => if standing.level() == 8 { "8b" } else { written(standing) })
 }

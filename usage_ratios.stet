@@ -24,6 +24,7 @@ pub type Standing = ladders.Standing
 pub type Move = looks.Move
 pub type LevelCount = counts.LevelCount
 pub type Counts = counts.Counts
+pub type LoadError = saving.LoadError
 
 // Writes the users whose records match to `found`, in increasing order, starting with the user
 // `from`. It stops early if they don't all fit, so call it again from the batch's `next` until
@@ -109,4 +110,11 @@ pub fn save(memory: [Standing], edit bytes: [u8]) {
   require bytes.size == saved_size(memory.size)
 
   saving.save(memory, edit bytes)
+}
+
+// Overwrites `memory`, which needs as many entries as were saved, with the standings in `bytes`.
+// Each is as it was saved, except that a user at level 8 always comes back borderline. A failure
+// leaves the memory as it was.
+pub fn load(bytes: [u8], edit memory: [Standing]) fails LoadError {
+  saving.load(bytes, edit memory)
 }
