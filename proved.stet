@@ -1,7 +1,7 @@
 // Rules about several calls, in terms of a user's full-precision numbers. This file is only here
 // for its proofs, and the package's users can't import it.
 
-part proved_ladders
+part proved_ladders, proved_saving
 
 import half { F16 }
 

@@ -103,11 +103,22 @@ pub fn count(records: [Ratio], ladder: Ladder) -> Counts {
 }
 
 // How many bytes a saved memory of this many users takes.
-pub fn saved_size(users: Size) -> Size { saving.saved_size(users) }
+pub fn saved_size(users: Size) -> Size {
+  claim users <= 2 * result <= users + 1
+
+  saving.saved_size(users)
+}
 
 // Writes `memory` to `bytes`, with two users in each. README.md gives the layout.
 pub fn save(memory: [Standing], edit bytes: [u8]) {
   require bytes.size == saved_size(memory.size)
+
+  claim saving.is_saved(memory, bytes)
+
+  claim never panics
+  claim terminates
+  claim never allocates
+  claim never frees
 
   saving.save(memory, edit bytes)
 }
@@ -116,5 +127,13 @@ pub fn save(memory: [Standing], edit bytes: [u8]) {
 // Each is as it was saved, except that a user at level 8 always comes back borderline. A failure
 // leaves the memory as it was.
 pub fn load(bytes: [u8], edit memory: [Standing]) fails LoadError {
+  claim succeeds == saving.is_loadable(bytes, memory.size)
+  claim if succeeds { saving.is_loaded(bytes, memory) } else { memory == old memory }
+
+  claim never panics
+  claim terminates
+  claim never allocates
+  claim never frees
+
   saving.load(bytes, edit memory)
 }

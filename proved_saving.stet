@@ -1,0 +1,44 @@
+// Rules about saving a memory and loading it again, in terms of the public calls.
+
+part of proved
+
+// Everyone comes back, whatever the buffer and the second memory held before.
+pub fn restart(memory: [Standing], edit bytes: [u8], edit loaded: [Standing]) {
+  require bytes.size == usage_ratios.saved_size(memory.size), loaded.size == memory.size
+
+  claim succeeds
+  claim every user, saved in memory { loaded[user].level() == saved.level() }
+  claim every user, saved in memory {
+    if saved.level() < 8 { loaded[user] == saved } else { loaded[user].is_borderline() }
+  }
+
+  usage_ratios.save(memory, edit bytes)
+  usage_ratios.load(bytes, edit loaded)
+}
+
+// A loaded memory is as `no_crossing_is_missed` requires it, if the saved one was. So a series of
+// batches may have restarts in it.
+pub fn no_restart_hides_a_crossing(
+  last_levels: [Int],
+  memory: [Standing],
+  edit bytes: [u8],
+  edit loaded: [Standing],
+) {
+  require bytes.size == usage_ratios.saved_size(memory.size)
+  require loaded.size == memory.size, last_levels.size == memory.size
+  proved require every user, entry in memory { stands_for(entry, last_levels[user]) }
+
+  claim succeeds and every user, entry in loaded { stands_for(entry, last_levels[user]) }
+
+  restart(memory, edit bytes, edit loaded)
+}
+
+// If bytes load, then saving could have written them, since it writes them again.
+pub fn only_saved_bytes_load(bytes: [u8], edit memory: [Standing], edit again: [u8]) {
+  require again.size == usage_ratios.saved_size(memory.size)
+
+  claim if succeeds { again == bytes }
+
+  usage_ratios.load(bytes, edit memory)
+  usage_ratios.save(memory, edit again)
+}
