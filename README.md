@@ -1,6 +1,6 @@
 # usage_ratios
 
-Packs each user's usage-to-limit ratio into a 16-bit record, so that a metering service can scan millions of users in a millisecond or two and read full precision only for those who are over a limit or near one. Packing rounds upward, so nobody who is over a limit appears to be under it. A *look* lists only the users who have crossed a line since the last one.
+Packs each user's usage-to-limit ratio into a 16-bit record, so that a metering service can scan millions of users in a millisecond or two and read full precision only for those who are over a limit or near one. Packing rounds upward, so nobody who is over a limit appears to be under it. A *look* lists only the users who have crossed a line since the last one, even across a restart.
 
 Add it to a program with `stet add PATH/TO/THIS/FOLDER metering/usage_ratios`.
 
@@ -84,6 +84,59 @@ fn main() -> u8 {
 
 demo/main.stet is a small service that raises its alerts this way. To run it: `stet build demo/main.stet -o tmp/demo && tmp/demo`.
 
+## Keeping a memory across a restart
+Save a memory as bytes, and load them when your service starts again. Reading and writing the file is up to you. Records aren't saved, so pack them again, with each user at the same position.
+
+```stet
+import metering/usage_ratios { Ladder, Move, Ratio, Standing }
+
+fn main() -> u8 {
+  ladder = Ladder.new([:share(80, 100), :share(90, 100), :over_limit])
+  var records = [Ratio.pack(500, 1000), Ratio.pack(850, 1000), Ratio.pack(1001, 1000)]
+  var memory = List.filled(records.size, Standing.fresh()), found = [Move {}; 8]
+  _ = usage_ratios.look(records, ladder, edit memory, 0, edit found)  // One batch has room for all.
+
+  var bytes = List.filled(usage_ratios.saved_size(memory.size), u8(0))
+  usage_ratios.save(memory, edit bytes)
+  Console.print("{bytes[0].hex(2)} {bytes[1].hex(2)}")  // This prints "20 06".
+
+  // The service restarts, and user 2's usage was reset while it was down.
+  records[2] = Ratio.pack(0, 1000)
+  var loaded = List.filled(records.size, Standing.fresh())
+  usage_ratios.load(bytes, edit loaded) catch e {
+    Log.line("can't load the memory: {e}")
+    return 1
+  }
+
+  // This prints only "user 2: 3 to 0".
+  batch = usage_ratios.look(records, ladder, edit loaded, 0, edit found)
+  for move in found[..batch.count] {
+    Console.print("user {move.user}: {move.remembered.level()} to {move.present.level()}")
+  }
+
+  0
+}
+```
+
+| Call | What it does |
+|-|-|
+| `saved_size(users)` | Returns how many bytes that many users take, which is half as many, rounded up. |
+| `save(memory, edit bytes)` | Overwrites `bytes`, which has to be exactly that size. You may save between the batches of a look. |
+| `load(bytes, edit memory)` | Overwrites every entry of a memory, which needs as many as were saved. It fails with a `LoadError`, and changes nothing, if there are `:too_few_bytes(size)` or `:too_many_bytes(size)`, where `size` is the right number, or with `:bad_last_byte` if an odd user's byte has any of its high four bits set. |
+
+**The layout** is the same on every machine, and has no header. Byte n has user 2n in its low four bits, and user 2n + 1 in its high four. If an odd user at the end has a byte alone, its high four bits are zero. Each user's four bits hold one of these numbers:
+
+| Level | 0 | 1 | 2 | 3 | 4 | 5 | 6 | 7 | 8 |
+|-|-|-|-|-|-|-|-|-|-|
+| Not borderline | 0 | 2 | 4 | 6 | 8 | 10 | 12 | 14 | 15 |
+| Borderline | | 1 | 3 | 5 | 7 | 9 | 11 | 13 | 15 |
+
+**A user at level 8 always comes back borderline,** since there are 17 standings and only 16 numbers. So the first look after a load lists everyone who was saved at level 8, and for those who haven't moved, both of the move's levels are 8. The other way round could hide a crossing. With seven lines or fewer, every memory comes back exactly as it was saved.
+
+- **Keep the number of users with the bytes.** Five users take as many bytes as six do, so loading can't always tell that a memory has the wrong length. Load first, and then push fresh entries for new users.
+- **Loading can't notice a damaged byte,** since any byte is some pair of users. Add a checksum to your file if you need one.
+- **Save once you've acted on a look's moves.** A loaded memory knows only the looks that came before it was saved. If your service stops between acting and saving, the next look may list those users again, and won't list one who has gone back to the saved standing. The level that you last acted on for a borderline user isn't in the memory either, so keep that yourself.
+
 ## Speed
 These times are for ten million users and a buffer of 1,024, on one core of a recent Xeon. With AVX-512, a scan takes little longer than just reading the records does.
 
@@ -111,7 +164,9 @@ The next times are the best of 30, but for the first look, which ran once. There
 
 Each line adds to the time. With eight, a second look takes 3.5 ms with AVX-512 and 6 ms with AVX2, and a count takes about 4 ms. Looks and counts are written for vector instructions too, so avoid them in JavaScript.
 
-bench/rounds.stet prints the first table's times, and bench/crossings.stet the second's. bench/unusual.stet times tiny lists, tiny buffers, and lists where nobody or everybody matches. Build them as the demo is built.
+Saving a memory of ten million users takes about 1.2 ms, and loading it about 1.4 ms.
+
+bench/rounds.stet prints the first table's times, bench/crossings.stet the second's, and bench/restarts.stet those of saving and loading. bench/unusual.stet times tiny lists, tiny buffers, and lists where nobody or everybody matches. Build them as the demo is built.
 
 ## What's proved
 These hold for every usage, limit and list of records.
@@ -139,15 +194,23 @@ These hold for every ladder and memory too.
 - A standing's level is the number of lines that match the record in a scan, and it's borderline exactly when the record packs the same as a share.
 - A user's true level is their level, or if they're borderline, it may be one less.
 - A batch of a look lists exactly the users that it passes whose standing isn't the remembered one or is borderline, in increasing order, with both standings. It remembers their present standings, and leaves everyone else's memory and the unused part of the buffer as they were. It stops early only at a user who should be listed and doesn't fit.
-- No crossing is missed. If a user's true level isn't what it was when a look last passed them, the next look that passes them with that memory lists them, even if the ladder has changed. A fresh entry counts as true level 0. That's proved of one batch, which also leaves the memory as the next batch needs it. It supposes that you put only fresh entries into a memory yourself.
+- No crossing is missed. If a user's true level isn't what it was when a look last passed them, the next look that passes them with that memory lists them, even if the ladder has changed. A fresh entry counts as true level 0. That's proved of one batch, which also leaves the memory as the next batch needs it. It supposes that you put only fresh entries into a memory yourself, or load it as below.
 - A count gives exactly how many users are at each level, and how many of those are borderline.
 - No look or count allocates or frees memory, except in JavaScript. A count, or a look that passes the checks below, never panics and always returns.
 
-The proofs are about the source, and trust the compiler and Stet's standard library, including its floats. They say nothing of speed, of which instructions read the records, or of running out of stack. The claims on a call are beside it, and those that go from a usage and a limit to a float, a match or a finished list are in proved.stet. Those about true levels and crossings are in proved_ladders.stet.
+These hold for saving and loading any memory.
+- Saving writes exactly the layout above, in half as many bytes as there are users, rounded up.
+- What was saved always loads into a memory of the same length, and every user comes back at the level that they were saved at. Below level 8 they come back exactly as they were, so a fresh entry comes back fresh. At level 8 they come back borderline.
+- A restart hides no crossing. Looks with the loaded memory miss none that happened since the looks which the saved one had seen.
+- Loading accepts exactly the bytes that saving could have written for that many users. If it fails, the memory is as it was.
+- Neither allocates or frees memory, except in JavaScript. A load, or a save that passes the check below, never panics and always returns.
+
+The proofs are about the source, and trust the compiler and Stet's standard library, including its floats. They say nothing of speed, of which instructions read the records, or of running out of stack. The claims on a call are beside it, and those that go from a usage and a limit to a float, a match or a finished list are in proved.stet. Those about true levels and crossings are in proved_ladders.stet, and those about restarts in proved_saving.stet.
 
 ## What's only tested, or checked at run time
 - That a record takes two bytes, and a standing one, is tested.
-- Which reason a refused ladder gives, and its message, are tested.
-- The compiled scans are tested on ten million users, by test/ten_million.stet, and looks and counts by test/ten_million_looks.stet. Those only try the vector instructions of the machine that runs them.
+- Which reason a refused ladder or a failed load gives, and its message, are tested.
+- The compiled scans are tested on ten million users, by test/ten_million.stet, looks and counts by test/ten_million_looks.stet, and saving and loading by test/ten_million_restart.stet. Those only try the vector instructions of the machine that runs them.
 - A scan or a look panics if `found` has no room or `from` is past the end of the records. A look also panics if the memory and the records differ in length, and `at_least` panics if its second number is zero. Those are checked on every call, and tested for both scans, for looks and for `at_least`.
+- Saving panics if the buffer isn't exactly the right size. That's checked on every call, and tested.
 - Nothing checks that you repack. A scan, a look or a count only knows what was last packed.
