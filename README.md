@@ -164,7 +164,7 @@ The next times are the best of 30, but for the first look, which ran once. There
 
 Each line adds to the time. With eight, a second look takes 3.5 ms with AVX-512 and 6 ms with AVX2, and a count takes about 4 ms. Looks and counts are written for vector instructions too, so avoid them in JavaScript.
 
-Saving a memory of ten million users takes about 1.2 ms, and loading it about 1.4 ms.
+Saving a memory of ten million users takes 1 to 2.5 ms, and so does loading it.
 
 bench/rounds.stet prints the first table's times, bench/crossings.stet the second's, and bench/restarts.stet those of saving and loading. bench/unusual.stet times tiny lists, tiny buffers, and lists where nobody or everybody matches. Build them as the demo is built.
 
