@@ -1,5 +1,23 @@
 # Reviews
 
+## 2027-01-07: second review, with looks, counts, saving and loading
+No bug was found.
+
+### For the owner to decide
+README.md or NOTES.md names each of these gaps, and each could hurt a user. The first three can leave someone throttled. Unless it says otherwise, the ladder is 80%, 90% and over the limit.
+1. **A save that's older than the last look can hide a crossing.** Save a fresh memory, and look at a user at 1001/1000, who is listed (0 to 3) and throttled. Stop before the next save, reset them to 0/1000, and load. A look lists nobody. Saving after every round narrows that window, but doesn't close it.
+2. **Damaged bytes load without a failure.** With that user saved at level 3, a zero in place of their byte loads as fresh, so their reset isn't listed. The byte 0x0e loads too, and lists them as going from level 7 to 0 on a ladder of three lines. Five users' bytes also load into a memory of six. Half a byte for each user, with no header, leaves no room to notice these.
+3. **A change of ladder can hide a move.** Look at a user at 1001/1000, and restart with a line at 50% added and the user at 950/1000. They're no longer over, but were and are at level 3, so a look lists nobody. That's the settled rule, but a restart is when settings tend to change, and the bytes don't say which ladder they're for.
+4. **With eight lines, a restart lists everyone at level 8 again,** which is the open question in NOTES.md. Take ten million users, where user n has used n modulo 1,000 of 1,000, and the shares from 10% to 80%. A look lists 80,000 before a restart, 2,070,000 just after it, and then 80,000 again. That's as many as the ticket set out to avoid. They come back borderline even if the eighth line is `:over_limit`, which otherwise makes nobody borderline.
+
+### What was tried
+- A program that adds the package as README.md says, its three examples, and the demo.
+- 400 random histories against a model in exact fractions, with 196,000 packings, 1,600 ladders, 5,300 batches of looks and 2,700 restarts, and counts, scans and loads of random bytes between them. They had users on a line and one unit to each side, shares from 1/(2^64 - 1) to 2^64 - 1, 100% beside `:over_limit`, and repacking, saving and new ladders between batches. The lists were unaligned slices with sizes around the blocks' edges, and were checked for stray writes.
+- Those all agreed in development, plain, `--min` and release builds, with AVX-512 and AVX2, and in Wasm and JavaScript. An ARM build compiles, but wasn't run.
+- Ten million users, with room for 1 to 100,000. The slowest look took 0.4 s, with everyone on a line and room for one. README.md's times hold, within this machine's noise.
+- A caller's mistakes in saving, looks and scans all panic in an importer's release, and an importer can't forge a standing or a ladder. An importer that looks, counts, saves and loads passes `must not panic`, `must terminate` and its own heap claims, natively and in Wasm.
+- Each sentence that README.md calls proved, against its claims. Those on crossings and restarts read as if they ruled out gaps 1 to 3.
+
 ## 2027-01-07: independent review
 No wrong answer, panic or hang was found.
 
