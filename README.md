@@ -1,6 +1,6 @@
 # usage_ratios
 
-Packs each user's usage-to-limit ratio into a 16-bit record, so that a metering service can scan millions of users in a millisecond or two and read full precision only for those who are over a limit or near one. Packing rounds upward, so nobody who is over a limit appears to be under it. A *look* lists only the users who have crossed a line since the last one, even across a restart.
+Packs each user's usage-to-limit ratio into a 16-bit record, so that a metering service can scan millions of users in a millisecond or two and read full precision only for those who are over a limit or near one. Packing rounds upward, so nobody who is over a limit appears to be under it. A *look* lists the users whose level has changed since the last one, even across a restart, along with any who are too close to a line to tell.
 
 Add it to a program with `stet add PATH/TO/THIS/FOLDER metering/usage_ratios`.
 
@@ -173,7 +173,7 @@ These hold for every usage, limit and list of records.
 - A packed ratio is never below the true ratio, and is the smallest F16 that isn't. That's proved of the float that `to_f16()` gives, by the value that Stet's own floats have for it.
 - A record is over exactly when the usage is above the limit. It's infinity exactly when the usage is above 65,504 times the limit, as any usage of a zero limit is. Zero usage packs as exactly zero, and nothing else does.
 - `scan_pairs` and `scan` each report exactly the users that a one-record-at-a-time scan reports, in the same order and the same batches.
-- `scan_pairs` never falls back on testing records singly with `matches`. It does that at most once in a call, for an odd record at the end.
+- A call of `scan_pairs` tests at most one record alone with `matches`, so it never falls back on going one at a time.
 - A scan stops early only at a matching user who doesn't fit, and leaves the unused part of its buffer as it was.
 - Going through the batches comes to an end, and lists each matching user once, in order. With `over_limit`, that's everyone who is over and nobody else.
 - `at_least` matches exactly those who have reached its share, and those who pack the same as it does, so the finished list misses nobody who has reached it. Zero usage counts as none of the limit, even of a zero limit.
@@ -186,24 +186,24 @@ These hold for every usage, limit and list of records.
   | From 1/16,384 to 65,504 | Only users who have used more than 99.9% of the share |
   | Above 65,504 | Exactly the users who pack as infinity, however far short of the share they are |
 
-- No scan allocates or frees memory, **except in JavaScript, where scans do allocate.** To have a native or Wasm release of your own program check this again, put `claim never allocates` and `claim never frees` on the function that calls the scan.
-- Packing never panics. A scan that passes the checks below never panics, and always returns.
-
 These hold for every ladder and memory too.
-- `Ladder.new` accepts exactly the lines that the table above allows.
+- `Ladder.new` accepts a ladder exactly when it has one to eight lines, no share has a zero in it, and each line matches fewer possible records than the one before it.
 - A standing's level is the number of lines that match the record in a scan, and it's borderline exactly when the record packs the same as a share.
 - A user's true level is their level, or if they're borderline, it may be one less.
 - A batch of a look lists exactly the users that it passes whose standing isn't the remembered one or is borderline, in increasing order, with both standings. It remembers their present standings, and leaves everyone else's memory and the unused part of the buffer as they were. It stops early only at a user who should be listed and doesn't fit.
-- No crossing is missed. If a user's true level isn't what it was when a look last passed them, the next look that passes them with that memory lists them, even if the ladder has changed. A fresh entry counts as true level 0. That's proved of one batch, which also leaves the memory as the next batch needs it. It supposes that you put only fresh entries into a memory yourself, or load it as below.
+- No crossing is missed: if a user's true level isn't what it was when a look last passed them, the next look that passes them with that memory lists them. A fresh entry counts as true level 0. This holds for any series of batches, as long as you change the memory only by putting in fresh entries or by loading it.
+- That holds even if the ladder changes, but **only the levels' numbers are compared.** Say that you add a line at 50% below 80%, 90% and over the limit. A user who drops from over the limit to 95% was at level 3 and still is, so they aren't listed.
 - A count gives exactly how many users are at each level, and how many of those are borderline.
-- No look or count allocates or frees memory, except in JavaScript. A count, or a look that passes the checks below, never panics and always returns.
 
 These hold for saving and loading any memory.
-- Saving writes exactly the layout above, in half as many bytes as there are users, rounded up.
+- Saving writes exactly the layout under "Keeping a memory across a restart", in half as many bytes as there are users, rounded up.
 - What was saved always loads into a memory of the same length, and every user comes back at the level that they were saved at. Below level 8 they come back exactly as they were, so a fresh entry comes back fresh. At level 8 they come back borderline.
-- A restart hides no crossing. Looks with the loaded memory miss none that happened since the looks which the saved one had seen.
-- Loading accepts exactly the bytes that saving could have written for that many users. If it fails, the memory is as it was.
-- Neither allocates or frees memory, except in JavaScript. A load, or a save that passes the check below, never panics and always returns.
+- A look with a loaded memory lists each user whose true level isn't what it was at their last look before the save. **Looks after the save are forgotten,** so a user who was throttled after it, and is back at their saved level, may not be listed. This also needs undamaged bytes and each user at the same position, which are up to you.
+- Loading accepts exactly the bytes that saving could have written for some memory of that length, so damage to a byte usually goes unnoticed. If it fails, the memory is as it was.
+
+These hold for scans, looks, counts, saving and loading alike.
+- None of them allocates or frees memory, **except in JavaScript, where they may, and scans do.** To have a native or Wasm release of your own program check this again, put `claim never allocates` and `claim never frees` on the function that calls them.
+- They always return, and only panic on the caller's mistakes that the next section lists. Packing never panics.
 
 The proofs are about the source, and trust the compiler and Stet's standard library, including its floats. They say nothing of speed, of which instructions read the records, or of running out of stack. The claims on a call are beside it, and those that go from a usage and a limit to a float, a match or a finished list are in proved.stet. Those about true levels and crossings are in proved_ladders.stet, and those about restarts in proved_saving.stet.
 
