@@ -1,5 +1,25 @@
 # Reviews
 
+## 2027-01-07: third review, of what the second didn't try
+No bug was found.
+
+### For the owner to decide
+The second review's four gaps still stand. These four are also as README.md describes, and could hurt a user. The first three can leave someone throttled. Unless it says otherwise, the ladder is 80%, 90% and over the limit.
+1. **A move that the caller fails to act on isn't listed again.** A user at 1001/1000 is throttled, and then reset. A look lists them (3 to 0), but say that the call to let them go fails. The next look lists nobody, since a look remembers as it lists. Setting `memory[move.user] = move.remembered` gets them listed again, but README.md doesn't mention that.
+2. **If users change position across a restart, the wrong one is listed.** Save two users, at 0/1000 and 1001/1000. While the service is down, the first leaves, the second is reset and moves to position 0, and a new user takes position 1. The bytes load, and a look lists only the new user (3 to 0). Keeping the number of users with the bytes, or a checksum, wouldn't catch it.
+3. **The saved bytes don't say whether a borderline user had reached their line.** With 80%, 90% and 100%, users at 99,999/100,000 and 100,000/100,000 are saved alike. After a restart, a look gives 3 to 3, both borderline, whether they went up, went down or stayed. So a service that throttles at 100% has to save the level that it last acted on too. The demo keeps that level only in its accounts, and never restarts.
+4. **Small limits or capped usage make millions of users borderline, and every look lists them.** With ten million users, where user n has used n modulo 10 of a limit of 10, each look lists 2,000,000 though nobody moves. That's as many as looks were meant to avoid. With the ticket's limit of 7, a second look lists nobody. A line at 100% does the same where usage stops at the limit: with a fifth of the users there, each look listed 2,016,000.
+
+### What was tried
+All of it was from programs that import the package.
+- 902,812 packings against exact arithmetic: at every F16 and one unit to each side, with eleven limits from 1 to 2^64 - 1.
+- Every possible threshold against every possible record, with both scans, and as a ladder of one line with a look and a count. Loading and saving every byte at every place, for 1 to 300 users. Those agreed with AVX-512, with AVX2, in a profile-guided build and under WASI.
+- Looks, counts, `scan_pairs` and a restart with 4,294,968,297 users, with crossings on both sides of 2^31 and 2^32.
+- Looks at seven slices of one memory on several threads, and six tasks that look, repack and restart one shared memory between batches. Packing, ladders, `scan_pairs`, looks, counts and saving also give the same answers in a constant, at build time.
+- `stet release` and `stet publish` of the package, and a Python library built on the published copy, called from a thread with a 64 KB stack. That library had to declare its own types, since an `export fn` can't take a `Line` or fail with a `LoadError`.
+- The rule that a look takes no more than about five times as long as an empty scan, on an AMD EPYC, where that scan takes only 0.25 to 0.4 ms. It holds, with nothing to spare under AVX-512. There a look took 4.5 to 5.2 times as long, or up to 5.8 with the users shuffled, and a count took up to 3.7 times. With AVX2, a look took 3.2 to 4.7 times as long.
+- An ARM release builds, but wasn't run. Mac and Windows builds weren't tried, since their runtimes aren't installed.
+
 ## 2027-01-07: second review, with looks, counts, saving and loading
 No bug was found.
 
