@@ -108,6 +108,43 @@ test "a last byte loads only if saving could have written it" {
   }
 }
 
+// Whether loading into a memory of this many users fails. If so, it has to change nothing.
+fn is_refused(bytes: [u8], users: Size) -> Bool {
+  before = List.filled(users, with_step(7))
+  var memory = copy before
+  usage_ratios.load(bytes, edit memory) catch _ {
+    expect memory == before
+    return true
+  }
+
+  false
+}
+
+test "a throttled user's bytes load only if they're undamaged" {
+  var memory = fresh(1)
+  _ = look_once([Ratio.pack(1001, 1000)], usual_ladder(), edit memory)
+  bytes = saved(memory)
+  expect is_refused(List.filled(bytes.size, u8(0)), 1)
+  expect is_refused(List.filled(bytes.size, u8(255)), 1)
+  for at, byte in bytes {
+    var damaged = copy bytes
+    for other in 0..256 {
+      damaged[at] = u8(other)
+      expect is_refused(damaged, 1) == (other != byte)
+    }
+  }
+
+  memory = restarted(memory)
+  expect look_once([Ratio.pack(0, 1000)], usual_ladder(), edit memory) == ["0: 3 to 0"]
+}
+
+test "five users and six take as many bytes, but neither loads as the other" {
+  five = saved(six_looked_at()[..5])
+  expect not is_refused(five, 5)
+  expect is_refused(five, 6)
+  expect is_refused(saved(fresh(6)), 5)
+}
+
 fn message(error: LoadError) -> Text { "{error}" }
 
 test message {
