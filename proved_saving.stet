@@ -42,3 +42,43 @@ pub fn only_saved_bytes_load(bytes: [u8], edit memory: [Standing], edit again: [
   usage_ratios.load(bytes, edit memory)
   usage_ratios.save(memory, edit again)
 }
+
+// `flipped` has the bits that change, so this covers every other value of every byte. The second
+// memory may be of any length.
+pub fn no_changed_byte_loads(
+  memory: [Standing],
+  at: Size,
+  flipped: u8,
+  edit bytes: [u8],
+  edit loaded: [Standing],
+) {
+  require bytes.size == usage_ratios.saved_size(memory.size), at < bytes.size, flipped != 0
+
+  claim fails and loaded == old loaded
+
+  usage_ratios.save(memory, edit bytes)
+  bytes[at] ^= flipped
+  usage_ratios.load(bytes, edit loaded)
+}
+
+// A crash or an erased disk leaves bytes like these.
+pub fn no_blank_bytes_load(bytes: [u8], edit memory: [Standing]) {
+  proved require bytes.all(byte => byte == 0) or bytes.all(byte => byte == 255)
+
+  claim fails and memory == old memory
+
+  usage_ratios.load(bytes, edit memory)
+}
+
+pub fn no_other_number_of_users_loads(
+  memory: [Standing],
+  edit bytes: [u8],
+  edit loaded: [Standing],
+) {
+  require bytes.size == usage_ratios.saved_size(memory.size), loaded.size != memory.size
+
+  claim fails and loaded == old loaded
+
+  usage_ratios.save(memory, edit bytes)
+  usage_ratios.load(bytes, edit loaded)
+}
