@@ -14,6 +14,7 @@
 8. Looks and counts never touch the heap, except in JavaScript.
 9. Every user comes back from saving and loading at the level that they were saved at.
 10. Saving and loading never touch the heap, except in JavaScript.
+11. A saved memory with any one byte changed never loads, and a failed load leaves the memory as it was.
 
 ## Other rules
 The owner has settled these, for scans, looks and counts alike.
@@ -31,8 +32,9 @@ These are for ladders, looks and counts.
 - With ten million users and three lines, a count, or a look that lists few of them, takes no more than about five times as long as a scan that lists nobody.
 
 These are for saving and loading a memory.
-- A saved memory has two users in each byte and no header, and an odd user at the end has a byte alone. The layout is the same on every machine.
+- A saved memory has two users in each byte, and a fixed number of bytes more, which is at most 64. An odd user at the end has a byte alone. The layout is the same on every machine.
 - Saving leaves the memory as it was, and may be done between the batches of a look. It panics if the buffer isn't exactly the right size.
 - Loading overwrites every entry with the standing that was saved, except that a user at level 8 always comes back borderline. A fresh entry comes back fresh.
-- Loading fails if there are too few bytes or too many, or if saving could never have written them. The failure says why, and the memory is left as it was.
+- Loading fails if there are too few bytes or too many, if all are 0 or all are 255, if a different number of users was saved, or if saving could never have written them. The failure says why. Damage to several bytes may slip through about once in four billion times.
+- Bytes in the earlier layout, which has no header, load only when the caller asks for it. Nothing saves in it.
 - Neither needs records or a ladder, and the caller reads and writes the files.

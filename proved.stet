@@ -3,12 +3,14 @@
 
 part proved_ladders, proved_saving
 
+import crc
 import half { F16 }
 
 import ./halves { is_at_least, is_finite, is_infinity, units }
 import ./ladders { Ladder, Line, Standing, is_ladder, is_made_of }
 import ./looks { Move }
 import ./ratio { Ratio, Threshold, steps_of }
+import ./saving
 import ./scans { Batch, matching_users }
 import ./usage_ratios
 

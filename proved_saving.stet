@@ -41,6 +41,31 @@ pub fn only_saved_bytes_load(bytes: [u8], edit memory: [Standing], edit again: [
 
   usage_ratios.load(bytes, edit memory)
   usage_ratios.save(memory, edit again)
+  proof one_way_to_save(memory, again, bytes)
+}
+
+proof fn one_way_to_save(memory: [Standing], a: [u8], b: [u8]) {
+  require saving.is_saved(memory, a), saving.is_saved(memory, b)
+
+  claim a == b
+
+  end = a.size - 4
+  prove a.size == b.size
+  prove a[..12] == b[..12]
+  one_way_to_save_standings(memory, saving.standings_in(a), saving.standings_in(b))
+  prove a[..end] == b[..end]
+  prove a[end..] == b[end..]
+}
+
+proof fn one_way_to_save_standings(memory: [Standing], a: [u8], b: [u8]) {
+  require saving.are_saved(memory, a), saving.are_saved(memory, b)
+
+  claim a == b
+
+  prove every at in 0..a.size { a[at] == b[at] } by {
+    prove saving.number_at(a, 2 * at) == saving.number_at(b, 2 * at)
+    prove saving.number_at(a, 2 * at + 1) == saving.number_at(b, 2 * at + 1)
+  }
 }
 
 // `flipped` has the bits that change, so this covers every other value of every byte. The second
@@ -57,8 +82,25 @@ pub fn no_changed_byte_loads(
   claim fails and loaded == old loaded
 
   usage_ratios.save(memory, edit bytes)
+  spec saved = copy bytes
   bytes[at] ^= flipped
+  proof changed_byte_breaks_the_checksum(saved, bytes, at)
   usage_ratios.load(bytes, edit loaded)
+}
+
+proof fn changed_byte_breaks_the_checksum(saved: [u8], changed: [u8], at: Int) {
+  require saving.has_checksum(saved), 0 <= at < saved.size, changed.size == saved.size
+  require changed == saved.with_item_at(at, changed[at]), changed[at] != saved[at]
+
+  claim not saving.has_checksum(changed)
+
+  end = saved.size - 4
+  if at < end {
+    crc.crc32_shows_change(0, saved[..end], at, changed[at])
+    prove changed[..end] == saved[..end].with_item_at(at, changed[at])
+  } else {
+    prove changed[..end] == saved[..end]
+  }
 }
 
 // A crash or an erased disk leaves bytes like these.

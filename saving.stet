@@ -1,29 +1,89 @@
-// Saves a memory of standings as bytes, with two users in each, and loads it again.
+// Saves a memory of standings as bytes, and loads it again. The bytes are a header, the standings
+// with two users in each byte, and a checksum of both.
 
 must not panic
 
+import crc
+
 import ./ladders { Standing, with_step }
 
-// Why saved bytes were refused. A number is how many bytes the memory takes.
-pub type LoadError = too_few_bytes(Size) | too_many_bytes(Size) | bad_last_byte
+// The header starts with the bytes of "URM1", so that no blank file can pass for a memory.
+const mark: u32 = 0x314d_5255
+const users_at = 4
+const header_size = 12
+const checksum_size = 4
+
+// Why saved bytes were refused. A Size is how many bytes the memory takes, and a u64 is how many
+// users were saved.
+pub type LoadError =
+  | too_few_bytes(Size)
+  | too_many_bytes(Size)
+  | damaged
+  | wrong_user_count(u64)
+  | bad_last_byte
 
 pub LoadError is Shown {
   fn text(self) -> LogLine {
     match self {
       :too_few_bytes(size) => "there are too few bytes for this memory, which takes {size}"
       :too_many_bytes(size) => "there are too many bytes for this memory, which takes {size}"
+      :damaged => "the bytes are damaged, or aren't a saved memory"
+      :wrong_user_count(saved) =>
+        "this memory has a different number of users from the {saved} saved"
       :bad_last_byte => "the last byte should hold one user, but its high four bits aren't zero"
     }
   }
 }
 
-pub fn saved_size(users: Size) -> Size { (users + 1) / 2 }
+pub fn saved_size(users: Size) -> Size { header_size + standings_size(users) + checksum_size }
 
-// The first user of each pair gets the low half of the byte.
+fn standings_size(users: Size) -> Size { (users + 1) / 2 }
+
 pub fn save(memory: [Standing], edit bytes: [u8]) {
   require bytes.size == saved_size(memory.size)
 
   claim is_saved(memory, bytes)
+
+  end = bytes.size - checksum_size
+  bytes.store_le32(0, mark)
+  bytes.store_le64(users_at, u64(memory.size))
+  save_standings(memory, edit bytes[header_size..end])
+  bytes.store_le32(end, crc.crc32(0, bytes[..end]))
+}
+
+pub fn load(bytes: [u8], edit memory: [Standing]) fails LoadError {
+  claim succeeds == is_loadable(bytes, memory.size)
+  claim if succeeds { are_loaded(standings_in(bytes), memory) } else { memory == old memory }
+
+  // The header's number of users is only worth reporting if it's undamaged.
+  if not is_intact(bytes) {
+    check_size(bytes, saved_size(memory.size))
+    fail :damaged
+  }
+
+  users = bytes.load_le64(users_at)
+  if users != memory.size { fail :wrong_user_count(users) }
+  check_size(bytes, saved_size(memory.size))
+  load_standings(bytes[header_size..bytes.size - checksum_size], edit memory)
+}
+
+fn is_intact(bytes: [u8]) -> Bool {
+  end = bytes.size - checksum_size
+  end >= header_size
+    and bytes.load_le32(0) == mark
+    and bytes.load_le32(end) == crc.crc32(0, bytes[..end])
+}
+
+fn check_size(bytes: [u8], size: Size) fails LoadError {
+  if bytes.size < size { fail :too_few_bytes(size) }
+  if bytes.size > size { fail :too_many_bytes(size) }
+}
+
+// The first user of each pair gets the low half of the byte.
+fn save_standings(memory: [Standing], edit bytes: [u8]) {
+  require bytes.size == standings_size(memory.size)
+
+  claim are_saved(memory, bytes)
 
   pairs = memory.size / 2
   for at in 0..pairs {
@@ -33,13 +93,12 @@ pub fn save(memory: [Standing], edit bytes: [u8]) {
   if memory.size % 2 == 1 { bytes[pairs] = half_byte(memory[memory.size - 1]) }
 }
 
-pub fn load(bytes: [u8], edit memory: [Standing]) fails LoadError {
-  claim succeeds == is_loadable(bytes, memory.size)
-  claim if succeeds { is_loaded(bytes, memory) } else { memory == old memory }
+// The headerless layout is just these bytes.
+pub fn load_standings(bytes: [u8], edit memory: [Standing]) fails LoadError {
+  claim succeeds == are_standings(bytes, memory.size)
+  claim if succeeds { are_loaded(bytes, memory) } else { memory == old memory }
 
-  size = saved_size(memory.size)
-  if bytes.size < size { fail :too_few_bytes(size) }
-  if bytes.size > size { fail :too_many_bytes(size) }
+  check_size(bytes, standings_size(memory.size))
 
   // Saving can write any byte for a pair, so only an odd user's can be wrong. That user goes first,
   // so that a failure changes nothing.
@@ -66,25 +125,48 @@ spec fn number_of(standing: Standing) -> Int {
 }
 
 // The number in a user's half of their byte.
-spec fn number_at(bytes: [u8], user: Int) -> Int {
+pub spec fn number_at(bytes: [u8], user: Int) -> Int {
   require 0 <= user < 2 * bytes.size
 
   if user % 2 == 0 { bytes[user / 2] % 16 } else { bytes[user / 2] / 16 }
 }
 
 // Whether the bytes have a half for each user, and at most one spare half, which is zero.
-pub spec fn is_loadable(bytes: [u8], users: Int) -> Bool {
+pub spec fn are_standings(bytes: [u8], users: Int) -> Bool {
   users == 2 * bytes.size
     or (users > 0 and users == 2 * bytes.size - 1 and number_at(bytes, users) == 0)
 }
 
-pub spec fn is_saved(memory: [Standing], bytes: [u8]) -> Bool {
-  is_loadable(bytes, memory.size)
+pub spec fn are_saved(memory: [Standing], bytes: [u8]) -> Bool {
+  are_standings(bytes, memory.size)
     and every user, standing in memory { number_at(bytes, user) == number_of(standing) }
 }
 
 // Two standings are saved as 15, and this says which of them comes back.
-pub spec fn is_loaded(bytes: [u8], memory: [Standing]) -> Bool {
-  is_saved(memory, bytes)
+pub spec fn are_loaded(bytes: [u8], memory: [Standing]) -> Bool {
+  are_saved(memory, bytes)
     and every standing in memory { standing.level() < 8 or standing.is_borderline() }
+}
+
+// These give the whole layout by README.md's numbers, and not by the code's constants.
+pub spec fn standings_in(bytes: [u8]) -> [u8] {
+  require bytes.size >= 16
+
+  bytes[12..bytes.size - 4]
+}
+
+pub spec fn is_loadable(bytes: [u8], users: Int) -> Bool {
+  bytes.size >= 16
+    and bytes[..4] == "URM1".bytes
+    and bytes.load_le64(4) == users
+    and are_standings(standings_in(bytes), users)
+    and has_checksum(bytes)
+}
+
+pub spec fn has_checksum(bytes: [u8]) -> Bool {
+  bytes.size >= 4 and bytes.load_le32(bytes.size - 4) == crc.crc32_of(0, bytes[..bytes.size - 4])
+}
+
+pub spec fn is_saved(memory: [Standing], bytes: [u8]) -> Bool {
+  is_loadable(bytes, memory.size) and are_saved(memory, standings_in(bytes))
 }

@@ -1,3 +1,5 @@
+import codec
+import crc
 import random
 import sim
 import tasks
@@ -15,6 +17,12 @@ fn saved(memory: [Standing]) -> List<u8> {
   bytes
 }
 
+// The bytes between the header and the checksum.
+fn saved_standings(memory: [Standing]) -> List<u8> {
+  bytes = saved(memory)
+  copy bytes[12..bytes.size - 4]
+}
+
 fn restarted(memory: [Standing]) -> List<Standing> {
   var loaded = fresh(memory.size)
   usage_ratios.load(saved(memory), edit loaded)
@@ -29,21 +37,27 @@ fn six_looked_at() -> List<Standing> {
   memory
 }
 
-test "two users take a byte, and an odd one takes a byte alone" {
+test "two users take a byte, an odd one takes a byte alone, and the rest takes 16" {
   (users, size) = each((0, 0), (1, 1), (2, 1), (5, 3), (6, 3), (10_000_000, 5_000_000))
-  expect usage_ratios.saved_size(users) == size
+  expect usage_ratios.saved_size(users) == size + 16
+}
+
+// The checksums here are from zlib.
+test "the bytes are a mark, the number of users, the standings and a checksum" {
+  expect codec.hex(saved(six_looked_at())) == "55524d31060000000000000000426679feae57"
+  expect codec.hex(saved(fresh(0))) == "55524d31000000000000000017d7d1ad"
 }
 
 test "the first user of a pair is in the low half, and an unused half is zero" {
-  expect saved(six_looked_at()) == [0x00, 0x42, 0x66]
-  expect saved(six_looked_at()[..5]) == [0x00, 0x42, 0x06]
-  expect saved(fresh(0)).is_empty()
+  expect saved_standings(six_looked_at()) == [0x00, 0x42, 0x66]
+  expect saved_standings(six_looked_at()[..5]) == [0x00, 0x42, 0x06]
+  expect saved_standings(fresh(0)).is_empty()
 }
 
 // Memories are on disk with these numbers, so they mustn't change.
 test "each standing is saved as the number that README.md gives" {
   standings = List.filled_by(17, step => with_step(u8(step)))
-  expect standings.map(standing => "{written(standing)}={saved([standing])[0]}").join(" ")
+  expect standings.map(standing => "{written(standing)}={saved_standings([standing])[0]}").join(" ")
     == "0=0 1b=1 1=2 2b=3 2=4 3b=5 3=6 4b=7 4=8 5b=9 5=10 6b=11 6=12 7b=13 7=14 8b=15 8=15"
 }
 
@@ -54,7 +68,7 @@ fn save_into(users: Size, size: Size) {
 
 test "saving panics unless the buffer is exactly the right size" {
   sim.allow_panics(1)
-  (users, size) = each((6, 2), (6, 4), (5, 2), (0, 1), (1, 0))
+  (users, size) = each((6, 18), (6, 20), (5, 18), (0, 17), (1, 16), (6, 3), (0, 0))
   expect tasks.isolated(() => save_into(users, size)) fails tasks.StopReport { reason: :panic, .. }
 }
 
@@ -82,55 +96,69 @@ test "a memory of no users saves and loads" { expect restarted(fresh(0)).is_empt
 
 test "the wrong number of bytes changes nothing, and the right number overwrites every entry" {
   var memory = six_looked_at()
-  expect usage_ratios.load([0, 0], edit memory) fails :too_few_bytes(3)
-  expect usage_ratios.load([0, 0, 0, 0], edit memory) fails :too_many_bytes(3)
+  bytes = saved(fresh(6))
+  for size in 0..bytes.size {
+    expect usage_ratios.load(bytes[..size], edit memory) fails :too_few_bytes(19)
+  }
+
+  expect usage_ratios.load(concat([bytes, "!"]), edit memory) fails :too_many_bytes(19)
+  expect usage_ratios.load_headerless([0, 0], edit memory) fails :too_few_bytes(3)
+  expect usage_ratios.load_headerless([0, 0, 0, 0], edit memory) fails :too_many_bytes(3)
   expect memory == six_looked_at()
 
-  usage_ratios.load(saved(fresh(6)), edit memory)
+  usage_ratios.load(bytes, edit memory)
   expect memory == fresh(6)
   expect look_once(six_users(), usual_ladder(), edit memory)
     == ["2: 0 to 1", "3: 0 to 2", "4: 0 to 3", "5: 0 to 3"]
 }
 
-test "a last byte loads only if saving could have written it" {
+test "headerless bytes load only when they're asked for" {
+  var memory = fresh(6)
+  expect usage_ratios.load([0x00, 0x42, 0x66], edit memory) fails :too_few_bytes(19)
+  usage_ratios.load_headerless([0x00, 0x42, 0x66], edit memory)
+  expect memory.map(written) == ["0", "0", "1", "2", "3", "3"]
+  expect usage_ratios.load_headerless(saved(fresh(6)), edit memory) fails :too_many_bytes(3)
+}
+
+test "a headerless last byte loads only if saving could have written it" {
   users: Size = each(5, 6)
   before = List.filled(users, with_step(7))
   for last in 0..256 {
     var memory = copy before
     bytes = [0x21, 0x43, u8(last)]
     if users == 5 and last > 0x0f {
-      expect usage_ratios.load(bytes, edit memory) fails :bad_last_byte
+      expect usage_ratios.load_headerless(bytes, edit memory) fails :bad_last_byte
       expect memory == before
     } else {
-      usage_ratios.load(bytes, edit memory)
-      expect saved(memory) == bytes
+      usage_ratios.load_headerless(bytes, edit memory)
+      expect saved_standings(memory) == bytes
     }
   }
 }
 
-// Whether loading into a memory of this many users fails. If so, it has to change nothing.
-fn is_refused(bytes: [u8], users: Size) -> Bool {
+// Why loading into a memory of this many users fails, if it does. It then has to change nothing.
+fn refusal(bytes: [u8], users: Size) -> LoadError? {
   before = List.filled(users, with_step(7))
   var memory = copy before
-  usage_ratios.load(bytes, edit memory) catch _ {
+  usage_ratios.load(bytes, edit memory) catch e {
     expect memory == before
-    return true
+    return e
   }
 
-  false
+  none
 }
 
 test "a throttled user's bytes load only if they're undamaged" {
   var memory = fresh(1)
   _ = look_once([Ratio.pack(1001, 1000)], usual_ladder(), edit memory)
   bytes = saved(memory)
-  expect is_refused(List.filled(bytes.size, u8(0)), 1)
-  expect is_refused(List.filled(bytes.size, u8(255)), 1)
+  expect refusal(List.filled(bytes.size, u8(0)), 1) == :damaged
+  expect refusal(List.filled(bytes.size, u8(255)), 1) == :damaged
   for at, byte in bytes {
     var damaged = copy bytes
     for other in 0..256 {
       damaged[at] = u8(other)
-      expect is_refused(damaged, 1) == (other != byte)
+      expect refusal(damaged, 1) == if other == byte { none } else { :damaged }
     }
   }
 
@@ -140,17 +168,36 @@ test "a throttled user's bytes load only if they're undamaged" {
 
 test "five users and six take as many bytes, but neither loads as the other" {
   five = saved(six_looked_at()[..5])
-  expect not is_refused(five, 5)
-  expect is_refused(five, 6)
-  expect is_refused(saved(fresh(6)), 5)
+  expect refusal(five, 5) is none
+  expect refusal(five, each(6, 0, 100)) == :wrong_user_count(5)
+  expect refusal(saved(fresh(6)), 5) == :wrong_user_count(6)
+}
+
+// Changes a byte of five users' memory, and makes the checksum match.
+fn forged(at: Size, byte: u8) -> List<u8> {
+  var bytes = saved(fresh(5))
+  bytes[at] = byte
+  end = bytes.size - 4
+  bytes.store_le32(end, crc.crc32(0, bytes[..end]))
+  bytes
+}
+
+test "the right checksum doesn't excuse the wrong mark, size or last byte" {
+  expect refusal(forged(3, '2'), 5) == :damaged
+  expect refusal(forged(4, 7), 7) == :too_few_bytes(20)
+  expect refusal(forged(4, 4), 4) == :too_many_bytes(18)
+  expect refusal(forged(11, 0x80), 5) == :wrong_user_count(0x8000_0000_0000_0005)
+  expect refusal(forged(14, 0x10), 5) == :bad_last_byte
 }
 
 fn message(error: LoadError) -> Text { "{error}" }
 
 test message {
-  :too_few_bytes(3)  => "there are too few bytes for this memory, which takes 3"
-  :too_many_bytes(0) => "there are too many bytes for this memory, which takes 0"
-  :bad_last_byte     => "the last byte should hold one user, but its high four bits aren't zero"
+  :too_few_bytes(3)    => "there are too few bytes for this memory, which takes 3"
+  :too_many_bytes(0)   => "there are too many bytes for this memory, which takes 0"
+  :damaged             => "the bytes are damaged, or aren't a saved memory"
+  :wrong_user_count(5) => "this memory has a different number of users from the 5 saved"
+  :bad_last_byte       => "the last byte should hold one user, but its high four bits aren't zero"
 }
 
 fn eight_lines() -> Ladder { Ladder.new(percents([10, 20, 30, 40, 50, 60, 70, 80])) }
@@ -159,7 +206,7 @@ test "all nine levels come back, and only a user at level 8 is listed again, onc
   records = List.filled_by(9, user => Ratio.pack(u64(10 * user + 5), 100))
   var memory = fresh(9)
   _ = look_once(records, eight_lines(), edit memory)
-  expect saved(memory).size == 5
+  expect saved_standings(memory).size == 5
 
   memory = restarted(memory)
   expect levels(memory) == [0, 1, 2, 3, 4, 5, 6, 7, 8]

@@ -104,12 +104,13 @@ pub fn count(records: [Ratio], ladder: Ladder) -> Counts {
 
 // How many bytes a saved memory of this many users takes.
 pub fn saved_size(users: Size) -> Size {
-  claim users <= 2 * result <= users + 1
+  claim users <= 2 * (result - 16) <= users + 1
 
   saving.saved_size(users)
 }
 
-// Writes `memory` to `bytes`, with two users in each. README.md gives the layout.
+// Writes `memory` to `bytes`, with two users in each, a header and a checksum. README.md gives the
+// layout.
 pub fn save(memory: [Standing], edit bytes: [u8]) {
   require bytes.size == saved_size(memory.size)
 
@@ -124,11 +125,15 @@ pub fn save(memory: [Standing], edit bytes: [u8]) {
 }
 
 // Overwrites `memory`, which needs as many entries as were saved, with the standings in `bytes`.
-// Each is as it was saved, except that a user at level 8 always comes back borderline. A failure
-// leaves the memory as it was.
+// Each is as it was saved, except that a user at level 8 always comes back borderline. It fails if
+// the bytes are damaged, and a failure leaves the memory as it was.
 pub fn load(bytes: [u8], edit memory: [Standing]) fails LoadError {
   claim succeeds == saving.is_loadable(bytes, memory.size)
-  claim if succeeds { saving.is_loaded(bytes, memory) } else { memory == old memory }
+  claim if succeeds {
+    saving.are_loaded(saving.standings_in(bytes), memory)
+  } else {
+    memory == old memory
+  }
 
   claim never panics
   claim terminates
@@ -136,4 +141,18 @@ pub fn load(bytes: [u8], edit memory: [Standing]) fails LoadError {
   claim never frees
 
   saving.load(bytes, edit memory)
+}
+
+// Loads bytes that were saved in the earlier layout, which has just the standings. It can't tell
+// whether they're damaged.
+pub fn load_headerless(bytes: [u8], edit memory: [Standing]) fails LoadError {
+  claim succeeds == saving.are_standings(bytes, memory.size)
+  claim if succeeds { saving.are_loaded(bytes, memory) } else { memory == old memory }
+
+  claim never panics
+  claim terminates
+  claim never allocates
+  claim never frees
+
+  saving.load_standings(bytes, edit memory)
 }

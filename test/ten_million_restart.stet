@@ -18,6 +18,11 @@ fn count_moves(records: [Ratio], ladder: Ladder, edit memory: [Standing]) -> Int
   listed
 }
 
+fn is_damaged(bytes: [u8], edit memory: [Standing]) -> Bool {
+  usage_ratios.load(bytes, edit memory) catch :damaged { return true }
+  false
+}
+
 fn check(is_true: Bool, what: Str) {
   if not is_true { panic("wrong: {what}") }
 }
@@ -30,10 +35,14 @@ fn main() {
 
   var bytes = List.filled(usage_ratios.saved_size(user_count), u8(0xff))
   usage_ratios.save(memory, edit bytes)
-  check(bytes.size == 5_000_000, "the number of bytes")
-  for at, byte in bytes { check(byte == ten_users_saved[at % 5], "a saved byte") }
+  check(bytes.size == 5_000_016, "the number of bytes")
+  for at, byte in bytes[12..5_000_012] { check(byte == ten_users_saved[at % 5], "a saved byte") }
 
-  var loaded = List.filled(user_count, Standing.fresh())
+  var damaged = copy bytes, loaded = List.filled(user_count, Standing.fresh())
+  damaged[2_500_000..2_504_096].fill(0)
+  check(is_damaged(damaged, edit loaded), "the load of damaged bytes")
+  check(loaded.all(standing => standing == Standing.fresh()), "the memory after a failed load")
+
   usage_ratios.load(bytes, edit loaded)
   check(loaded == memory, "the loaded memory")
   check(count_moves(records, ladder, edit loaded) == 0, "the look after the restart")
