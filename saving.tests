@@ -200,6 +200,18 @@ test message {
   :bad_last_byte       => "the last byte should hold one user, but its high four bits aren't zero"
 }
 
+fn with_half_added() -> Ladder {
+  Ladder.new([:share(50, 100), :share(80, 100), :share(90, 100), :over_limit])
+}
+
+test "a throttled user who drops back is listed, though a new line gives them the same level" {
+  var memory = fresh(1)
+  _ = look_once([Ratio.pack(1001, 1000)], usual_ladder(), edit memory)
+
+  memory = restarted(memory)
+  expect look_once([Ratio.pack(950, 1000)], with_half_added(), edit memory) == ["0: 3b to 3"]
+}
+
 fn eight_lines() -> Ladder { Ladder.new(percents([10, 20, 30, 40, 50, 60, 70, 80])) }
 
 test "all nine levels come back, and only a user at level 8 is listed again, once" {
