@@ -124,3 +124,29 @@ pub fn no_other_number_of_users_loads(
   usage_ratios.save(memory, edit bytes)
   usage_ratios.load(bytes, edit loaded)
 }
+
+// The ladders aren't the same, since they give the record `apart` different standings.
+pub fn no_other_ladder_hides_a_move(
+  memory: [Standing],
+  saved_ladder: Ladder,
+  ladder: Ladder,
+  apart: Ratio,
+  records: [Ratio],
+  from: Size,
+  edit bytes: [u8],
+  edit loaded: [Standing],
+  edit found: [Move],
+) -> Batch {
+  require bytes.size == usage_ratios.saved_size(memory.size), loaded.size == memory.size
+  require from <= records.size, found.size > 0, memory.size == records.size
+  require saved_ladder.standing(apart) != ladder.standing(apart)
+
+  claim succeeds and every user in from..result.next {
+    is_among(found[..result.count], user)
+      == (memory[user].level() > 0 or ladder.standing(records[user]).level() > 0)
+  }
+
+  usage_ratios.save(memory, edit bytes)
+  usage_ratios.load(bytes, edit loaded)
+  look_once(records, ladder, edit loaded, from, edit found)
+}
