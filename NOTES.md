@@ -15,6 +15,7 @@
 9. Every user comes back from saving and loading at the level that they were saved at.
 10. Saving and loading never touch the heap, except in JavaScript.
 11. A saved memory with any one byte changed never loads, and a failed load leaves the memory as it was.
+12. After a load with another ladder, the next look that passes a user lists them if they were saved above level 0, or are above it now.
 
 ## Other rules
 The owner has settled these, for scans, looks and counts alike.
@@ -34,7 +35,9 @@ These are for ladders, looks and counts.
 These are for saving and loading a memory.
 - A saved memory has two users in each byte, and a fixed number of bytes more, which is at most 64. An odd user at the end has a byte alone. The layout is the same on every machine.
 - Saving leaves the memory as it was, and may be done between the batches of a look. It panics if the buffer isn't exactly the right size.
-- Loading overwrites every entry with the standing that was saved, except that a user at level 8 always comes back borderline. A fresh entry comes back fresh.
-- Loading fails if there are too few bytes or too many, if all are 0 or all are 255, if a different number of users was saved, or if saving could never have written them. The failure says why. Damage to several bytes may slip through about once in four billion times.
+- Saving and loading each take the ladder in use. Two ladders are the same if they give every record the same standing.
+- With the same ladder, loading overwrites every entry with the standing that was saved, except that a user at level 8 always comes back borderline. A fresh entry comes back fresh.
+- With another ladder, the load succeeds, and all who were saved above level 0 come back borderline. If the checksum is right but the header names no possible ladder, that counts as another ladder too.
+- Loading fails if there are too few bytes or too many, if all are 0 or all are 255, if a different number of users was saved, or if saving could never have written their mark, standings or checksum. The failure says why. Damage to several bytes may slip through about once in four billion times.
 - Bytes in the earlier layout, which has no header, load only when the caller asks for it. Nothing saves in it.
-- Neither needs records or a ladder, and the caller reads and writes the files.
+- Neither needs records, and the caller reads and writes the files.

@@ -48,6 +48,7 @@ pub fn Standing.is_borderline(self) -> Bool { @step % 2 == 1 }
 pub type Ladder { pub readonly size: Size, internal readonly cuts: [i16; 2 * max_lines] }
   where 1 <= size <= max_lines
   claim every cut in 1..2 * @size { @cuts[cut - 1] <= @cuts[cut] }
+  claim every at in 0..@size { are_cuts_of_a_line(@cuts[2 * at], @cuts[2 * at + 1]) }
 
 // Makes a ladder of one to eight lines, lowest first.
 pub fn Ladder.new(lines: [Line]) -> Ladder fails LadderError {
@@ -158,6 +159,12 @@ spec fn has_line(cuts: [i16; 2 * max_lines], at: Int, line: Line) -> Bool {
   0 <= at < max_lines
     and cuts[2 * at] == lowest_bits(line) - 1
     and cuts[2 * at + 1] == lowest_bits(line) - Int(line is :over_limit)
+}
+
+// A share has one record between its cuts. Only `:over_limit` has none, and both of its cuts are
+// 1.0.
+spec fn are_cuts_of_a_line(first: Int, second: Int) -> Bool {
+  (0 <= first < 0x7c00 and second == first + 1) or (first == 0x3c00 and second == first)
 }
 
 pub spec fn step_of(ladder: Ladder, record: Ratio) -> Int {

@@ -2,18 +2,76 @@
 
 part of proved
 
+spec fn is_same_ladder(a: Ladder, b: Ladder) -> Bool {
+  every record: Ratio { a.standing(record) == b.standing(record) }
+}
+
 // Everyone comes back, whatever the buffer and the second memory held before.
-pub fn restart(memory: [Standing], edit bytes: [u8], edit loaded: [Standing]) {
+pub fn restart(
+  memory: [Standing],
+  saved_ladder: Ladder,
+  ladder: Ladder,
+  edit bytes: [u8],
+  edit loaded: [Standing],
+) {
   require bytes.size == usage_ratios.saved_size(memory.size), loaded.size == memory.size
 
   claim succeeds
   claim every user, saved in memory { loaded[user].level() == saved.level() }
   claim every user, saved in memory {
-    if saved.level() < 8 { loaded[user] == saved } else { loaded[user].is_borderline() }
+    if saved.level() < 8 and is_same_ladder(saved_ladder, ladder) {
+      loaded[user] == saved
+    } else {
+      loaded[user].is_borderline() == (saved.level() > 0)
+    }
   }
 
-  usage_ratios.save(memory, edit bytes)
-  usage_ratios.load(bytes, edit loaded)
+  usage_ratios.save(memory, saved_ladder, edit bytes)
+  proof same_codes_mean_same_ladder(saved_ladder, ladder)
+  usage_ratios.load(bytes, ladder, edit loaded)
+}
+
+proof fn same_codes_mean_same_ladder(a: Ladder, b: Ladder) {
+  spec is_same_codes = every at in 0..8 { saving.line_code(a, at) == saving.line_code(b, at) }
+  claim is_same_codes == is_same_ladder(a, b)
+
+  if is_same_codes {
+    prove a.size == b.size
+    prove every cut in 0..2 * a.size { a.cuts[cut] == b.cuts[cut] }
+    prove every record: Ratio { a.standing(record) == b.standing(record) } by {
+      ladders.first_cuts_are_passed(a, record)
+      ladders.first_cuts_are_passed(b, record)
+    }
+  }
+
+  if is_same_ladder(a, b) {
+    // Infinity matches every line.
+    prove a.size == b.size by {
+      infinity = ratio.with_bits(0x7c00)
+      prove a.standing(infinity) == b.standing(infinity)
+      ladders.first_cuts_are_passed(a, infinity)
+      ladders.first_cuts_are_passed(b, infinity)
+    }
+
+    // If two cuts differed, the record at the higher one would be past only the lower.
+    prove every cut in 0..2 * a.size { a.cuts[cut] == b.cuts[cut] } by {
+      record = ratio.with_bits(u16(max(a.cuts[cut], b.cuts[cut])))
+      prove a.standing(record) == b.standing(record)
+      ladders.first_cuts_are_passed(a, record)
+      ladders.first_cuts_are_passed(b, record)
+    }
+  }
+}
+
+// The header's numbers for a ladder are the ones that README.md gives.
+pub proof fn what_a_line_code_is(lines: [Line], ladder: Ladder, at: Size) {
+  require is_ladder(lines), is_made_of(ladder, lines)
+
+  claim saving.line_code(ladder, at) == match lines.get(at) {
+    some(:share(part, whole)) => Ratio.pack(part, whole).bits()
+    some(:over_limit) => 0xffff
+    none => 0
+  }
 }
 
 // A loaded memory is as `no_crossing_is_missed` requires it, if the saved one was. So a series of
@@ -21,6 +79,8 @@ pub fn restart(memory: [Standing], edit bytes: [u8], edit loaded: [Standing]) {
 pub fn no_restart_hides_a_crossing(
   last_levels: [Int],
   memory: [Standing],
+  saved_ladder: Ladder,
+  ladder: Ladder,
   edit bytes: [u8],
   edit loaded: [Standing],
 ) {
@@ -30,28 +90,35 @@ pub fn no_restart_hides_a_crossing(
 
   claim succeeds and every user, entry in loaded { stands_for(entry, last_levels[user]) }
 
-  restart(memory, edit bytes, edit loaded)
+  restart(memory, saved_ladder, ladder, edit bytes, edit loaded)
 }
 
-// If bytes load, then saving could have written them, since it writes them again.
-pub fn only_saved_bytes_load(bytes: [u8], edit memory: [Standing], edit again: [u8]) {
+// If bytes load with the ladder that they name, then saving could have written them, since it
+// writes them again.
+pub fn only_saved_bytes_load(
+  bytes: [u8],
+  ladder: Ladder,
+  edit memory: [Standing],
+  edit again: [u8],
+) {
   require again.size == usage_ratios.saved_size(memory.size)
 
-  claim if succeeds { again == bytes }
+  claim if succeeds and saving.has_ladder(bytes, ladder) { again == bytes }
 
-  usage_ratios.load(bytes, edit memory)
-  usage_ratios.save(memory, edit again)
-  proof one_way_to_save(memory, again, bytes)
+  usage_ratios.load(bytes, ladder, edit memory)
+  usage_ratios.save(memory, ladder, edit again)
+  proof if saving.has_ladder(bytes, ladder) { one_way_to_save(memory, ladder, again, bytes) }
 }
 
-proof fn one_way_to_save(memory: [Standing], a: [u8], b: [u8]) {
-  require saving.is_saved(memory, a), saving.is_saved(memory, b)
+proof fn one_way_to_save(memory: [Standing], ladder: Ladder, a: [u8], b: [u8]) {
+  require saving.is_saved(memory, ladder, a), saving.is_saved(memory, ladder, b)
 
   claim a == b
 
   end = a.size - 4
   prove a.size == b.size
   prove a[..12] == b[..12]
+  prove a[12..28] == b[12..28]
   one_way_to_save_standings(memory, saving.standings_in(a), saving.standings_in(b))
   prove a[..end] == b[..end]
   prove a[end..] == b[end..]
@@ -72,6 +139,8 @@ proof fn one_way_to_save_standings(memory: [Standing], a: [u8], b: [u8]) {
 // memory may be of any length.
 pub fn no_changed_byte_loads(
   memory: [Standing],
+  saved_ladder: Ladder,
+  ladder: Ladder,
   at: Size,
   flipped: u8,
   edit bytes: [u8],
@@ -81,11 +150,11 @@ pub fn no_changed_byte_loads(
 
   claim fails and loaded == old loaded
 
-  usage_ratios.save(memory, edit bytes)
+  usage_ratios.save(memory, saved_ladder, edit bytes)
   spec saved = copy bytes
   bytes[at] ^= flipped
   proof changed_byte_breaks_the_checksum(saved, bytes, at)
-  usage_ratios.load(bytes, edit loaded)
+  usage_ratios.load(bytes, ladder, edit loaded)
 }
 
 proof fn changed_byte_breaks_the_checksum(saved: [u8], changed: [u8], at: Int) {
@@ -104,16 +173,18 @@ proof fn changed_byte_breaks_the_checksum(saved: [u8], changed: [u8], at: Int) {
 }
 
 // A crash or an erased disk leaves bytes like these.
-pub fn no_blank_bytes_load(bytes: [u8], edit memory: [Standing]) {
+pub fn no_blank_bytes_load(bytes: [u8], ladder: Ladder, edit memory: [Standing]) {
   proved require bytes.all(byte => byte == 0) or bytes.all(byte => byte == 255)
 
   claim fails and memory == old memory
 
-  usage_ratios.load(bytes, edit memory)
+  usage_ratios.load(bytes, ladder, edit memory)
 }
 
 pub fn no_other_number_of_users_loads(
   memory: [Standing],
+  saved_ladder: Ladder,
+  ladder: Ladder,
   edit bytes: [u8],
   edit loaded: [Standing],
 ) {
@@ -121,8 +192,8 @@ pub fn no_other_number_of_users_loads(
 
   claim fails and loaded == old loaded
 
-  usage_ratios.save(memory, edit bytes)
-  usage_ratios.load(bytes, edit loaded)
+  usage_ratios.save(memory, saved_ladder, edit bytes)
+  usage_ratios.load(bytes, ladder, edit loaded)
 }
 
 // The ladders aren't the same, since they give the record `apart` different standings.
@@ -146,7 +217,6 @@ pub fn no_other_ladder_hides_a_move(
       == (memory[user].level() > 0 or ladder.standing(records[user]).level() > 0)
   }
 
-  usage_ratios.save(memory, edit bytes)
-  usage_ratios.load(bytes, edit loaded)
+  restart(memory, saved_ladder, ladder, edit bytes, edit loaded)
   look_once(records, ladder, edit loaded, from, edit found)
 }

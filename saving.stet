@@ -5,12 +5,13 @@ must not panic
 
 import crc
 
-import ./ladders { Standing, with_step }
+import ./ladders { Ladder, Standing, max_lines, with_step }
 
 // The header starts with the bytes of "URM1", so that no blank file can pass for a memory.
 const mark: u32 = 0x314d_5255
 const users_at = 4
-const header_size = 12
+const ladder_at = 12
+const header_size = ladder_at + 2 * max_lines
 const checksum_size = 4
 
 // Why saved bytes were refused. A Size is how many bytes the memory takes, and a u64 is how many
@@ -39,21 +40,22 @@ pub fn saved_size(users: Size) -> Size { header_size + standings_size(users) + c
 
 fn standings_size(users: Size) -> Size { (users + 1) / 2 }
 
-pub fn save(memory: [Standing], edit bytes: [u8]) {
+pub fn save(memory: [Standing], ladder: Ladder, edit bytes: [u8]) {
   require bytes.size == saved_size(memory.size)
 
-  claim is_saved(memory, bytes)
+  claim is_saved(memory, ladder, bytes)
 
   end = bytes.size - checksum_size
   bytes.store_le32(0, mark)
   bytes.store_le64(users_at, u64(memory.size))
+  for at in 0..max_lines { bytes.store_le16(ladder_at + 2 * at, line_code(ladder, at)) }
   save_standings(memory, edit bytes[header_size..end])
   bytes.store_le32(end, crc.crc32(0, bytes[..end]))
 }
 
-pub fn load(bytes: [u8], edit memory: [Standing]) fails LoadError {
+pub fn load(bytes: [u8], ladder: Ladder, edit memory: [Standing]) fails LoadError {
   claim succeeds == is_loadable(bytes, memory.size)
-  claim if succeeds { are_loaded(standings_in(bytes), memory) } else { memory == old memory }
+  claim if succeeds { is_loaded(bytes, ladder, memory) } else { memory == old memory }
 
   // The header's number of users is only worth reporting if it's undamaged.
   if not is_intact(bytes) {
@@ -65,6 +67,37 @@ pub fn load(bytes: [u8], edit memory: [Standing]) fails LoadError {
   if users != memory.size { fail :wrong_user_count(users) }
   check_size(bytes, saved_size(memory.size))
   load_standings(bytes[header_size..bytes.size - checksum_size], edit memory)
+
+  // The same level can mean something else on another ladder. A look always lists a user whom it
+  // remembers as borderline, since they either still are or have a new standing.
+  if not is_for_ladder(bytes, ladder) {
+    for edit standing in memory { standing = made_borderline(standing) }
+  }
+}
+
+// The header has these and not a hash of them, so that no two ladders can be taken for each other.
+pub fn line_code(ladder: Ladder, at: Size) -> u16 {
+  if at >= ladder.size { return 0 }
+
+  (first, second) = (ladder.cuts[2 * at], ladder.cuts[2 * at + 1])
+  if first == second { 0xffff } else { u16(second) }
+}
+
+fn is_for_ladder(bytes: [u8], ladder: Ladder) -> Bool {
+  require bytes.size >= header_size
+
+  claim result == has_ladder(bytes, ladder)
+
+  for at in 0..max_lines {
+    if bytes.load_le16(ladder_at + 2 * at) != line_code(ladder, at) { return false }
+  }
+
+  true
+}
+
+// Level 0 has no borderline standing, and means the same on every ladder.
+inline fn made_borderline(standing: Standing) -> Standing {
+  with_step(if standing.step == 0 { 0 } else { (standing.step - 1) | 1 })
 }
 
 fn is_intact(bytes: [u8]) -> Bool {
@@ -150,13 +183,13 @@ pub spec fn are_loaded(bytes: [u8], memory: [Standing]) -> Bool {
 
 // These give the whole layout by README.md's numbers, and not by the code's constants.
 pub spec fn standings_in(bytes: [u8]) -> [u8] {
-  require bytes.size >= 16
+  require bytes.size >= 32
 
-  bytes[12..bytes.size - 4]
+  bytes[28..bytes.size - 4]
 }
 
 pub spec fn is_loadable(bytes: [u8], users: Int) -> Bool {
-  bytes.size >= 16
+  bytes.size >= 32
     and bytes[..4] == "URM1".bytes
     and bytes.load_le64(4) == users
     and are_standings(standings_in(bytes), users)
@@ -167,6 +200,22 @@ pub spec fn has_checksum(bytes: [u8]) -> Bool {
   bytes.size >= 4 and bytes.load_le32(bytes.size - 4) == crc.crc32_of(0, bytes[..bytes.size - 4])
 }
 
-pub spec fn is_saved(memory: [Standing], bytes: [u8]) -> Bool {
-  is_loadable(bytes, memory.size) and are_saved(memory, standings_in(bytes))
+pub spec fn has_ladder(bytes: [u8], ladder: Ladder) -> Bool {
+  bytes.size >= 28 and every at in 0..8 { bytes.load_le16(12 + 2 * at) == line_code(ladder, at) }
+}
+
+pub spec fn is_saved(memory: [Standing], ladder: Ladder, bytes: [u8]) -> Bool {
+  is_loadable(bytes, memory.size)
+    and has_ladder(bytes, ladder)
+    and are_saved(memory, standings_in(bytes))
+}
+
+pub spec fn is_loaded(bytes: [u8], ladder: Ladder, memory: [Standing]) -> Bool {
+  require is_loadable(bytes, memory.size)
+
+  if has_ladder(bytes, ladder) { return are_loaded(standings_in(bytes), memory) }
+  every user, standing in memory {
+    standing.level() == (number_at(standings_in(bytes), user) + 1) / 2
+      and standing.is_borderline() == (standing.level() > 0)
+  }
 }

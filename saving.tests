@@ -4,29 +4,35 @@ import random
 import sim
 import tasks
 
-import ./ladders { Ladder }
 import ./looks { Move }
 import ./ratio { Ratio }
-import ./samples { described, fresh, look_once, percents, six_users, usual_ladder, written }
+import ./samples {
+  any_lines, described, edge_records, fresh, look_once, model_standing, percents, six_users,
+  usual_ladder, written,
+}
 import ./usage_ratios
 
-fn saved(memory: [Standing]) -> List<u8> {
+fn saved(memory: [Standing], ladder: Ladder = usual_ladder()) -> List<u8> {
   // No byte of this may be left over.
   var bytes = List.filled(usage_ratios.saved_size(memory.size), u8(0xaa))
-  usage_ratios.save(memory, edit bytes)
+  usage_ratios.save(memory, ladder, edit bytes)
   bytes
 }
 
 // The bytes between the header and the checksum.
 fn saved_standings(memory: [Standing]) -> List<u8> {
   bytes = saved(memory)
-  copy bytes[12..bytes.size - 4]
+  copy bytes[28..bytes.size - 4]
 }
 
-fn restarted(memory: [Standing]) -> List<Standing> {
+fn reloaded(memory: [Standing], before: Ladder, after: Ladder) -> List<Standing> {
   var loaded = fresh(memory.size)
-  usage_ratios.load(saved(memory), edit loaded)
+  usage_ratios.load(saved(memory, before), after, edit loaded)
   loaded
+}
+
+fn restarted(memory: [Standing], ladder: Ladder = usual_ladder()) -> List<Standing> {
+  reloaded(memory, ladder, ladder)
 }
 
 fn levels(memory: [Standing]) -> List<Size> { memory.map(standing => standing.level()) }
@@ -37,15 +43,22 @@ fn six_looked_at() -> List<Standing> {
   memory
 }
 
-test "two users take a byte, an odd one takes a byte alone, and the rest takes 16" {
+test "two users take a byte, an odd one takes a byte alone, and the rest takes 32" {
   (users, size) = each((0, 0), (1, 1), (2, 1), (5, 3), (6, 3), (10_000_000, 5_000_000))
-  expect usage_ratios.saved_size(users) == size + 16
+  expect usage_ratios.saved_size(users) == size + 32
+}
+
+fn in_parts(bytes: [u8]) -> List<Text> {
+  end = bytes.size - 4
+  [(0, 4), (4, 12), (12, 28), (28, end), (end, end + 4)].map(((a, b)) => codec.hex(bytes[a..b]))
 }
 
 // The checksums here are from zlib.
-test "the bytes are a mark, the number of users, the standings and a checksum" {
-  expect codec.hex(saved(six_looked_at())) == "55524d31060000000000000000426679feae57"
-  expect codec.hex(saved(fresh(0))) == "55524d31000000000000000017d7d1ad"
+test "the bytes are a mark, the number of users, the ladder, the standings and a checksum" {
+  expect in_parts(saved(six_looked_at()))
+    == ["55524d31", "0600000000000000", "673a343bffff00000000000000000000", "004266", "71f65d35"]
+  expect in_parts(saved(fresh(0)))
+    == ["55524d31", "0000000000000000", "673a343bffff00000000000000000000", "", "618fcdd0"]
 }
 
 test "the first user of a pair is in the low half, and an unused half is zero" {
@@ -63,12 +76,12 @@ test "each standing is saved as the number that README.md gives" {
 
 fn save_into(users: Size, size: Size) {
   var bytes = List.filled(size, u8(0))
-  usage_ratios.save(fresh(users), edit bytes)
+  usage_ratios.save(fresh(users), usual_ladder(), edit bytes)
 }
 
 test "saving panics unless the buffer is exactly the right size" {
   sim.allow_panics(1)
-  (users, size) = each((6, 18), (6, 20), (5, 18), (0, 17), (1, 16), (6, 3), (0, 0))
+  (users, size) = each((6, 34), (6, 36), (5, 34), (0, 33), (1, 32), (6, 3), (0, 0))
   expect tasks.isolated(() => save_into(users, size)) fails tasks.StopReport { reason: :panic, .. }
 }
 
@@ -98,15 +111,17 @@ test "the wrong number of bytes changes nothing, and the right number overwrites
   var memory = six_looked_at()
   bytes = saved(fresh(6))
   for size in 0..bytes.size {
-    expect usage_ratios.load(bytes[..size], edit memory) fails :too_few_bytes(19)
+    expect usage_ratios.load(bytes[..size], usual_ladder(), edit memory) fails :too_few_bytes(35)
   }
 
-  expect usage_ratios.load(concat([bytes, "!"]), edit memory) fails :too_many_bytes(19)
+  expect usage_ratios.load(concat([bytes, "!"]), usual_ladder(), edit memory) fails :too_many_bytes(
+    35
+  )
   expect usage_ratios.load_headerless([0, 0], edit memory) fails :too_few_bytes(3)
   expect usage_ratios.load_headerless([0, 0, 0, 0], edit memory) fails :too_many_bytes(3)
   expect memory == six_looked_at()
 
-  usage_ratios.load(bytes, edit memory)
+  usage_ratios.load(bytes, usual_ladder(), edit memory)
   expect memory == fresh(6)
   expect look_once(six_users(), usual_ladder(), edit memory)
     == ["2: 0 to 1", "3: 0 to 2", "4: 0 to 3", "5: 0 to 3"]
@@ -114,7 +129,7 @@ test "the wrong number of bytes changes nothing, and the right number overwrites
 
 test "headerless bytes load only when they're asked for" {
   var memory = fresh(6)
-  expect usage_ratios.load([0x00, 0x42, 0x66], edit memory) fails :too_few_bytes(19)
+  expect usage_ratios.load([0x00, 0x42, 0x66], usual_ladder(), edit memory) fails :too_few_bytes(35)
   usage_ratios.load_headerless([0x00, 0x42, 0x66], edit memory)
   expect memory.map(written) == ["0", "0", "1", "2", "3", "3"]
   expect usage_ratios.load_headerless(saved(fresh(6)), edit memory) fails :too_many_bytes(3)
@@ -140,7 +155,7 @@ test "a headerless last byte loads only if saving could have written it" {
 fn refusal(bytes: [u8], users: Size) -> LoadError? {
   before = List.filled(users, with_step(7))
   var memory = copy before
-  usage_ratios.load(bytes, edit memory) catch e {
+  usage_ratios.load(bytes, usual_ladder(), edit memory) catch LoadError(e) {
     expect memory == before
     return e
   }
@@ -184,10 +199,10 @@ fn forged(at: Size, byte: u8) -> List<u8> {
 
 test "the right checksum doesn't excuse the wrong mark, size or last byte" {
   expect refusal(forged(3, '2'), 5) == :damaged
-  expect refusal(forged(4, 7), 7) == :too_few_bytes(20)
-  expect refusal(forged(4, 4), 4) == :too_many_bytes(18)
+  expect refusal(forged(4, 7), 7) == :too_few_bytes(36)
+  expect refusal(forged(4, 4), 4) == :too_many_bytes(34)
   expect refusal(forged(11, 0x80), 5) == :wrong_user_count(0x8000_0000_0000_0005)
-  expect refusal(forged(14, 0x10), 5) == :bad_last_byte
+  expect refusal(forged(30, 0x10), 5) == :bad_last_byte
 }
 
 fn message(error: LoadError) -> Text { "{error}" }
@@ -208,8 +223,52 @@ test "a throttled user who drops back is listed, though a new line gives them th
   var memory = fresh(1)
   _ = look_once([Ratio.pack(1001, 1000)], usual_ladder(), edit memory)
 
-  memory = restarted(memory)
+  memory = reloaded(memory, usual_ladder(), with_half_added())
   expect look_once([Ratio.pack(950, 1000)], with_half_added(), edit memory) == ["0: 3b to 3"]
+}
+
+test "with another ladder, everyone above level 0 comes back borderline, and is listed" {
+  var records = six_users(), memory = reloaded(six_looked_at(), usual_ladder(), with_half_added())
+  records[4] = Ratio.pack(950, 1000)
+  expect memory.map(written) == ["0", "0", "1b", "2b", "3b", "3b"]
+  expect look_once(records, with_half_added(), edit memory)
+    == ["1: 0 to 1b", "2: 1b to 2", "3: 2b to 3", "4: 3b to 3", "5: 3b to 4"]
+  expect look_once(records, with_half_added(), edit memory) == ["1: 1b to 1b"]
+}
+
+test "ladders are the same if their standings are, however their lines are written" {
+  same = Ladder.new([:share(4, 5), :share(each(90_000, 90_001), 100_000), :over_limit])
+  var memory = reloaded(six_looked_at(), usual_ladder(), same)
+  expect memory.map(written) == ["0", "0", "1", "2", "3", "3"]
+  expect look_once(six_users(), same, edit memory).is_empty()
+
+  // This matches the same records, but makes one of them borderline.
+  other = Ladder.new([:share(80, 100), :share(90, 100), :share(10_001, 10_000)])
+  memory = reloaded(six_looked_at(), usual_ladder(), other)
+  expect look_once(six_users(), other, edit memory)
+    == ["2: 1b to 1", "3: 2b to 2", "4: 3b to 3", "5: 3b to 3"]
+}
+
+test "a second restart before any look doesn't hide a change of ladder" {
+  memory = reloaded(six_looked_at(), usual_ladder(), with_half_added())
+  expect reloaded(memory, with_half_added(), each(with_half_added(), usual_ladder())) == memory
+}
+
+test "loading agrees with the model, for ladders that differ in a line or not at all" (seed: u64) {
+  var rng = random.new(seed)
+  before = any_lines(edit rng)
+  var after = if rng.chance(0.2) { any_lines(edit rng) } else { copy before }
+  if after.size > 1 and rng.chance(0.5) { _ = after.remove(rng.below(after.size)) }
+  is_same = edge_records(before + after).all(record => {
+    model_standing(before, record) == model_standing(after, record)
+  })
+
+  memory = List.filled_by(rng.below(300), _ => with_step(u8(rng.below(17))))
+  expect reloaded(memory, Ladder.new(before), Ladder.new(after)).map(written)
+    == memory.map(standing => {
+      level = standing.level()
+      if level == 8 or (level > 0 and not is_same) { "{level}b" } else { written(standing) }
+    })
 }
 
 fn eight_lines() -> Ladder { Ladder.new(percents([10, 20, 30, 40, 50, 60, 70, 80])) }
@@ -220,7 +279,7 @@ test "all nine levels come back, and only a user at level 8 is listed again, onc
   _ = look_once(records, eight_lines(), edit memory)
   expect saved_standings(memory).size == 5
 
-  memory = restarted(memory)
+  memory = restarted(memory, eight_lines())
   expect levels(memory) == [0, 1, 2, 3, 4, 5, 6, 7, 8]
   expect look_once(records, eight_lines(), edit memory) == ["8: 8b to 8"]
   expect look_once(records, eight_lines(), edit memory).is_empty()
@@ -232,7 +291,7 @@ test "a borderline user who crosses their line during a restart is listed" {
   just_short = Ratio.pack(u64(line * 100_000 - 1), 1_000_000)
   expect look_once([just_short], eight_lines(), edit memory) == ["0: 0 to {line}b"]
 
-  memory = restarted(memory)
+  memory = restarted(memory, eight_lines())
   expect look_once([Ratio.pack(u64(line * 10 + 5), 100)], eight_lines(), edit memory)
     == ["0: {line}b to {line}"]
 }

@@ -104,47 +104,44 @@ pub fn count(records: [Ratio], ladder: Ladder) -> Counts {
 
 // How many bytes a saved memory of this many users takes.
 pub fn saved_size(users: Size) -> Size {
-  claim users <= 2 * (result - 16) <= users + 1
+  claim users <= 2 * (result - 32) <= users + 1
 
   saving.saved_size(users)
 }
 
-// Writes `memory` to `bytes`, with two users in each, a header and a checksum. README.md gives the
-// layout.
-pub fn save(memory: [Standing], edit bytes: [u8]) {
+// Writes `memory` to `bytes`, with two users in each, a header and a checksum. `ladder` is the one
+// that the memory has been used with. README.md gives the layout.
+pub fn save(memory: [Standing], ladder: Ladder, edit bytes: [u8]) {
   require bytes.size == saved_size(memory.size)
 
-  claim saving.is_saved(memory, bytes)
+  claim saving.is_saved(memory, ladder, bytes)
 
   claim never panics
   claim terminates
   claim never allocates
   claim never frees
 
-  saving.save(memory, edit bytes)
+  saving.save(memory, ladder, edit bytes)
 }
 
 // Overwrites `memory`, which needs as many entries as were saved, with the standings in `bytes`.
-// Each is as it was saved, except that a user at level 8 always comes back borderline. It fails if
-// the bytes are damaged, and a failure leaves the memory as it was.
-pub fn load(bytes: [u8], edit memory: [Standing]) fails LoadError {
+// Each is as it was saved, except that a user at level 8 always comes back borderline. So does
+// everyone above level 0, if `ladder` isn't the same as the saved one. It fails if the bytes are
+// damaged, and a failure leaves the memory as it was.
+pub fn load(bytes: [u8], ladder: Ladder, edit memory: [Standing]) fails LoadError {
   claim succeeds == saving.is_loadable(bytes, memory.size)
-  claim if succeeds {
-    saving.are_loaded(saving.standings_in(bytes), memory)
-  } else {
-    memory == old memory
-  }
+  claim if succeeds { saving.is_loaded(bytes, ladder, memory) } else { memory == old memory }
 
   claim never panics
   claim terminates
   claim never allocates
   claim never frees
 
-  saving.load(bytes, edit memory)
+  saving.load(bytes, ladder, edit memory)
 }
 
 // Loads bytes that were saved in the earlier layout, which has just the standings. It can't tell
-// whether they're damaged.
+// whether they're damaged, or which ladder they're for.
 pub fn load_headerless(bytes: [u8], edit memory: [Standing]) fails LoadError {
   claim succeeds == saving.are_standings(bytes, memory.size)
   claim if succeeds { saving.are_loaded(bytes, memory) } else { memory == old memory }

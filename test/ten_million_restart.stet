@@ -18,8 +18,8 @@ fn count_moves(records: [Ratio], ladder: Ladder, edit memory: [Standing]) -> Int
   listed
 }
 
-fn is_damaged(bytes: [u8], edit memory: [Standing]) -> Bool {
-  usage_ratios.load(bytes, edit memory) catch :damaged { return true }
+fn is_damaged(bytes: [u8], ladder: Ladder, edit memory: [Standing]) -> Bool {
+  usage_ratios.load(bytes, ladder, edit memory) catch :damaged { return true }
   false
 }
 
@@ -34,16 +34,21 @@ fn main() {
   check(count_moves(records, ladder, edit memory) == 4_000_000, "the first look")
 
   var bytes = List.filled(usage_ratios.saved_size(user_count), u8(0xff))
-  usage_ratios.save(memory, edit bytes)
-  check(bytes.size == 5_000_016, "the number of bytes")
-  for at, byte in bytes[12..5_000_012] { check(byte == ten_users_saved[at % 5], "a saved byte") }
+  usage_ratios.save(memory, ladder, edit bytes)
+  check(bytes.size == 5_000_032, "the number of bytes")
+  for at, byte in bytes[28..5_000_028] { check(byte == ten_users_saved[at % 5], "a saved byte") }
 
   var damaged = copy bytes, loaded = List.filled(user_count, Standing.fresh())
   damaged[2_500_000..2_504_096].fill(0)
-  check(is_damaged(damaged, edit loaded), "the load of damaged bytes")
+  check(is_damaged(damaged, ladder, edit loaded), "the load of damaged bytes")
   check(loaded.all(standing => standing == Standing.fresh()), "the memory after a failed load")
 
-  usage_ratios.load(bytes, edit loaded)
+  usage_ratios.load(bytes, ladder, edit loaded)
   check(loaded == memory, "the loaded memory")
   check(count_moves(records, ladder, edit loaded) == 0, "the look after the restart")
+
+  other = Ladder.new([:share(50, 100), :share(80, 100), :share(90, 100), :over_limit])
+  usage_ratios.load(bytes, other, edit loaded)
+  check(count_moves(records, other, edit loaded) == 6_000_000, "the first look with a new ladder")
+  check(count_moves(records, other, edit loaded) == 0, "the second look with a new ladder")
 }
