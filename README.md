@@ -77,7 +77,7 @@ fn main() -> u8 {
 | `ladder.size`, `ladder.standing(record)` | The number of lines, and where one record stands. |
 | `standing.level()`, `.is_borderline()` | Read a standing. `:over_limit` makes nobody borderline. |
 | `Standing.fresh()` | Level 0, not borderline. A memory is a list of standings, a byte each, with one for each record. Push a fresh one for a new user, or assign one to forget a user. Keep as many memories as you like. |
-| `look(records, ladder, edit memory, from, edit found)` | Writes a `Move { user, remembered, present }` for each user whose standing isn't the remembered one, or who is borderline now, and remembers the present one. It returns a `Batch`, as a scan does, and you may repack anyone between batches. If the ladder has changed, standings are compared as they are. |
+| `look(records, ladder, edit memory, from, edit found)` | Writes a `Move { user, remembered, present }` for each user whose standing isn't the remembered one, or who is borderline now, and remembers the present one. It returns a `Batch`, as a scan does, and you may repack anyone between batches. Standings are compared as they are, so see "Changing the ladder" before you pass it another. |
 | `count(records, ladder)` | Returns a `LevelCount { users, borderline }` for each level from 0 to 8. Those above `ladder.size` are zero. |
 
 **Every look lists a borderline user,** since they can cross the share without their record changing. Their *true level*, which counts the lines that their exact usage and limit have reached, is their level or the one below. So read full precision for them, and keep the level that you last acted on, as the demo does.
@@ -97,13 +97,13 @@ fn main() -> u8 {
   _ = usage_ratios.look(records, ladder, edit memory, 0, edit found)  // One batch has room for all.
 
   var bytes = List.filled(usage_ratios.saved_size(memory.size), u8(0))
-  usage_ratios.save(memory, edit bytes)
-  Console.print("{bytes[0].hex(2)} {bytes[1].hex(2)}")  // This prints "20 06".
+  usage_ratios.save(memory, ladder, edit bytes)
+  Console.print("saved in {bytes.size} bytes")  // That's 34.
 
   // The service restarts, and user 2's usage was reset while it was down.
   records[2] = Ratio.pack(0, 1000)
   var loaded = List.filled(records.size, Standing.fresh())
-  usage_ratios.load(bytes, edit loaded) catch e {
+  usage_ratios.load(bytes, ladder, edit loaded) catch e {
     Log.line("can't load the memory: {e}")
     return 1
   }
@@ -120,21 +120,49 @@ fn main() -> u8 {
 
 | Call | What it does |
 |-|-|
-| `saved_size(users)` | Returns how many bytes that many users take, which is half as many, rounded up. |
-| `save(memory, edit bytes)` | Overwrites `bytes`, which has to be exactly that size. You may save between the batches of a look. |
-| `load(bytes, edit memory)` | Overwrites every entry of a memory, which needs as many as were saved. It fails with a `LoadError`, and changes nothing, if there are `:too_few_bytes(size)` or `:too_many_bytes(size)`, where `size` is the right number, or with `:bad_last_byte` if an odd user's byte has any of its high four bits set. |
+| `saved_size(users)` | Returns how many bytes that many users take, which is half as many, rounded up, and 32 more. |
+| `save(memory, ladder, edit bytes)` | Overwrites `bytes`, which has to be exactly that size. Pass the ladder that you last looked or loaded with. You may save between the batches of a look. |
+| `load(bytes, ladder, edit memory)` | Overwrites every entry of a memory, which needs as many as were saved. Pass the ladder that you'll look with. If it fails, with a `LoadError`, it changes nothing. |
+| `load_headerless(bytes, edit memory)` | Loads the earlier layout, which is just the standings below. It fails only for the wrong size or a bad last byte, so **it can't notice damage or a changed ladder,** or tell five users from six. Use it once, on a file that you know is in that layout, and then save with the ladder that the file was for. Don't fall back on it when `load` fails. |
 
-**The layout** is the same on every machine, and has no header. Byte n has user 2n in its low four bits, and user 2n + 1 in its high four. If an odd user at the end has a byte alone, its high four bits are zero. Each user's four bits hold one of these numbers:
+| `LoadError` | What's wrong |
+|-|-|
+| `:damaged` | The mark or the checksum is wrong. |
+| `:wrong_user_count(saved)` | The bytes are undamaged, but are those of `saved` users. Load into a memory of that many, and then push fresh entries for new users. |
+| `:too_few_bytes(size)`, `:too_many_bytes(size)` | The memory takes `size` bytes, as when a file was cut short or is in the other layout. |
+| `:bad_last_byte` | An odd user's byte has some of its high four bits set. |
+
+**Loading fails if any one byte has changed,** or if all are 0 or all are 255. Wider damage may slip through about once in four billion times, and the checksum is no defense against someone who changes the file on purpose. After a failure, a fresh memory won't list a throttled user who has been reset, so check those whom you've throttled yourself.
+
+### Changing the ladder
+Two ladders are the same if they give every record the same standing. So 4/5 is the same line as 80%, but 100.01% isn't `:over_limit`, since it makes a record borderline. If you load with another ladder, everyone comes back at their saved level, and all who are above level 0 come back borderline. So the next look lists everyone who was above level 0 or is now.
+
+**In a running service, change the ladder by saving with the old one and loading with the new one.** A look compares standings as they are, so just passing it a new ladder can hide a move.
+
+A remembered level still counts the old ladder's lines, and so does any level that you kept yourself. If you add a line at 50%, a user who drops from over the limit to 95% is listed as going from 3 to 3. So after a change, act on each move's present standing, even if the numbers are the same.
+
+### The layout
+It's the same on every machine, and its numbers are little-endian.
+
+| Bytes | What they hold |
+|-|-|
+| 0 to 3 | The mark, which is `URM1` in ASCII |
+| 4 to 11 | The number of users |
+| 12 to 27 | Two bytes for each of eight lines, lowest first: `Ratio.pack(part, whole).bits()` for a share, 0xffff for `:over_limit`, and 0 where the ladder has no more lines |
+| From 28 | The standings, with two users in each byte |
+| The last 4 | The CRC-32 of all the bytes before them, as gzip and zlib work it out |
+
+Byte n of the standings has user 2n in its low four bits, and user 2n + 1 in its high four. If an odd user at the end has a byte alone, its high four bits are zero. Each user's four bits hold one of these numbers:
 
 | Level | 0 | 1 | 2 | 3 | 4 | 5 | 6 | 7 | 8 |
 |-|-|-|-|-|-|-|-|-|-|
 | Not borderline | 0 | 2 | 4 | 6 | 8 | 10 | 12 | 14 | 15 |
 | Borderline | | 1 | 3 | 5 | 7 | 9 | 11 | 13 | 15 |
 
-**A user at level 8 always comes back borderline,** since there are 17 standings and only 16 numbers. So the first look after a load lists everyone who was saved at level 8, and for those who haven't moved, both of the move's levels are 8. The other way round could hide a crossing. With seven lines or fewer, every memory comes back exactly as it was saved.
+**A user at level 8 always comes back borderline,** since there are 17 standings and only 16 numbers. So the first look after a load lists everyone who was saved at level 8, and for those who haven't moved, both of the move's levels are 8. The other way round could hide a crossing. With the same ladder, of seven lines or fewer, every memory comes back exactly as it was saved.
 
-- **Keep the number of users with the bytes.** Five users take as many bytes as six do, so loading can't always tell that a memory has the wrong length. Load first, and then push fresh entries for new users.
-- **Loading can't notice a damaged byte,** since any byte is some pair of users. Add a checksum to your file if you need one.
+### What's up to you
+- **Keep each user at the same position.** Loading checks how many users there are, but not who they are.
 - **Save once you've acted on a look's moves.** A loaded memory knows only the looks that came before it was saved. If your service stops between acting and saving, the next look may list those users again, and won't list one who has gone back to the saved standing. The level that you last acted on for a borderline user isn't in the memory either, so keep that yourself.
 
 ## Speed
@@ -164,7 +192,7 @@ The next times are the best of 30, but for the first look, which ran once. There
 
 Each line adds to the time. With eight, a second look takes 3.5 ms with AVX-512 and 6 ms with AVX2, and a count takes about 4 ms. Looks and counts are written for vector instructions too, so avoid them in JavaScript.
 
-Saving a memory of ten million users takes 1 to 2.5 ms, and so does loading it.
+Saving a memory of ten million users takes about 1 ms, and so does loading it, or 1.5 ms with another ladder.
 
 bench/rounds.stet prints the first table's times, bench/crossings.stet the second's, and bench/restarts.stet those of saving and loading. bench/unusual.stet times tiny lists, tiny buffers, and lists where nobody or everybody matches. Build them as the demo is built.
 
@@ -192,23 +220,27 @@ These hold for every ladder and memory too.
 - A user's true level is their level, or if they're borderline, it may be one less.
 - A batch of a look lists exactly the users that it passes whose standing isn't the remembered one or is borderline, in increasing order, with both standings. It remembers their present standings, and leaves everyone else's memory and the unused part of the buffer as they were. It stops early only at a user who should be listed and doesn't fit.
 - No crossing is missed: if a user's true level isn't what it was when a look last passed them, the next look that passes them with that memory lists them. A fresh entry counts as true level 0. This holds for any series of batches, as long as you change the memory only by putting in fresh entries or by loading it.
-- That holds even if the ladder changes, but **only the levels' numbers are compared.** Say that you add a line at 50% below 80%, 90% and over the limit. A user who drops from over the limit to 95% was at level 3 and still is, so they aren't listed.
+- That holds even if the ladder changes, but **only the levels' numbers are compared.** Say that you add a line at 50% below 80%, 90% and over the limit. A user who drops from over the limit to 95% was at level 3 and still is, so they aren't listed, unless you change the ladder by saving and loading.
 - A count gives exactly how many users are at each level, and how many of those are borderline.
 
 These hold for saving and loading any memory.
-- Saving writes exactly the layout under "Keeping a memory across a restart", in half as many bytes as there are users, rounded up.
-- What was saved always loads into a memory of the same length, and every user comes back at the level that they were saved at. Below level 8 they come back exactly as they were, so a fresh entry comes back fresh. At level 8 they come back borderline.
-- A look with a loaded memory lists each user whose true level isn't what it was at their last look before the save. **Looks after the save are forgotten,** so a user who was throttled after it, and is back at their saved level, may not be listed. This also needs undamaged bytes and each user at the same position, which are up to you.
-- Loading accepts exactly the bytes that saving could have written for some memory of that length, so damage to a byte usually goes unnoticed. If it fails, the memory is as it was.
+- Saving writes exactly the layout under "Keeping a memory across a restart", in half as many bytes as there are users, rounded up, and 32 more.
+- What was saved always loads into a memory of the same length, with any ladder, and every user comes back at the level that they were saved at. With the same ladder, those below level 8 come back exactly as they were, and those at level 8 come back borderline. With another, all who are above level 0 come back borderline. A fresh entry always comes back fresh.
+- After a load with another ladder, the next look lists exactly the users that it passes who were saved above level 0, or are above it now.
+- A look with a loaded memory lists each user whose true level isn't what it was at their last look before the save. **Looks after the save are forgotten,** so a user who was throttled after it, and is back at their saved level, may not be listed. This also needs each user at the same position, and bytes with no damage that slipped through.
+- A saved memory with any one byte changed never loads. Nor do bytes that are all 0 or all 255, or those of a different number of users. If a load fails, the memory is as it was.
+- `load` accepts exactly the bytes that have the layout, with the right mark, number of users and checksum. It compares the ladder's 16 bytes with yours, and doesn't check that they're a possible ladder. If they're yours, the bytes are ones that saving could have written.
+- `load_headerless` accepts exactly the standings that saving could have written for some memory of that length, and reads them as `load` does with the same ladder.
 
 These hold for scans, looks, counts, saving and loading alike.
 - None of them allocates or frees memory, **except in JavaScript, where they may, and scans do.** To have a native or Wasm release of your own program check this again, put `claim never allocates` and `claim never frees` on the function that calls them.
 - They always return, and only panic on the caller's mistakes that the next section lists. Packing never panics.
 
-The proofs are about the source, and trust the compiler and Stet's standard library, including its floats. They say nothing of speed, of which instructions read the records, or of running out of stack. The claims on a call are beside it, and those that go from a usage and a limit to a float, a match or a finished list are in proved.stet. Those about true levels and crossings are in proved_ladders.stet, and those about restarts in proved_saving.stet.
+The proofs are about the source, and trust the compiler and Stet's standard library, including its floats and its CRC-32. They say nothing of speed, of which instructions read the records, or of running out of stack. The claims on a call are beside it, and those that go from a usage and a limit to a float, a match or a finished list are in proved.stet. Those about true levels and crossings are in proved_ladders.stet, and those about restarts in proved_saving.stet.
 
 ## What's only tested, or checked at run time
 - That a record takes two bytes, and a standing one, is tested.
+- That wider damage slips through about once in four billion times is what a 32-bit checksum gives for accidents, and isn't proved. One run of 4,096 zeroed bytes is tested.
 - Which reason a refused ladder or a failed load gives, and its message, are tested.
 - The compiled scans are tested on ten million users, by test/ten_million.stet, looks and counts by test/ten_million_looks.stet, and saving and loading by test/ten_million_restart.stet. Those only try the vector instructions of the machine that runs them.
 - A scan or a look panics if `found` has no room or `from` is past the end of the records. A look also panics if the memory and the records differ in length, and `at_least` panics if its second number is zero. Those are checked on every call, and tested for both scans, for looks and for `at_least`.
