@@ -16,6 +16,7 @@
 10. Saving and loading never touch the heap, except in JavaScript.
 11. A saved memory with any one byte changed never loads, and a failed load leaves the memory as it was.
 12. After a load with another ladder, the next look that passes a user lists them if they were saved above level 0, or are above it now.
+13. If I put a move's remembered standing straight back, it's as if that look hadn't passed the user.
 
 ## Other rules
 The owner has settled these, for scans, looks and counts alike.

@@ -84,6 +84,34 @@ fn main() -> u8 {
 
 demo/main.stet is a small service that raises its alerts this way. To run it: `stet build demo/main.stet -o tmp/demo && tmp/demo`.
 
+### If you fail to act on a move
+A look remembers a move as it lists it. **If you can't act on one, put its remembered standing straight back, and it's as if that look hadn't passed the user.** The next look lists them again, unless they've gone back to that standing and it isn't borderline. Do it before you save, load or look at that user again.
+
+```stet
+import metering/usage_ratios { Ladder, Move, Ratio, Standing }
+
+// This stands in for your own call, and fails in the first round.
+fn let_go(user: Size, round: Int) -> Bool {
+  Console.print("round {round}: letting user {user} go")
+  round > 1
+}
+
+fn main() {
+  ladder = Ladder.new([:share(80, 100), :share(90, 100), :over_limit])
+  var records = [Ratio.pack(1001, 1000)], memory = [Standing.fresh()], found = [Move {}; 8]
+  _ = usage_ratios.look(records, ladder, edit memory, 0, edit found)  // User 0 is throttled.
+  records[0] = Ratio.pack(0, 1000)
+
+  // This prints a line in rounds 1 and 2, and none in round 3.
+  for round in 1..=3 {
+    batch = usage_ratios.look(records, ladder, edit memory, 0, edit found)  // One batch has room.
+    for move in found[..batch.count] {
+      if not let_go(move.user, round) { memory[move.user] = move.remembered }
+    }
+  }
+}
+```
+
 ## Keeping a memory across a restart
 Save a memory as bytes, and load them when your service starts again. Reading and writing the file is up to you. Records aren't saved, so pack them again, with each user at the same position.
 
@@ -219,7 +247,8 @@ These hold for every ladder and memory too.
 - A standing's level is the number of lines that match the record in a scan, and it's borderline exactly when the record packs the same as a share.
 - A user's true level is their level, or if they're borderline, it may be one less.
 - A batch of a look lists exactly the users that it passes whose standing isn't the remembered one or is borderline, in increasing order, with both standings. It remembers their present standings, and leaves everyone else's memory and the unused part of the buffer as they were. It stops early only at a user who should be listed and doesn't fit.
-- No crossing is missed: if a user's true level isn't what it was when a look last passed them, the next look that passes them with that memory lists them. A fresh entry counts as true level 0. This holds for any series of batches, as long as you change the memory only by putting in fresh entries or by loading it.
+- If you put any of a batch's remembered standings straight back, those users' entries are as they were before it, as if it hadn't passed them, and nobody else's is affected.
+- No crossing is missed: if a user's true level isn't what it was when a look last passed them, the next look that passes them with that memory lists them. A fresh entry counts as true level 0. This holds for any series of batches, as long as you change the memory only by putting in fresh entries, putting moves back or loading it.
 - That holds even if the ladder changes, but **only the levels' numbers are compared.** Say that you add a line at 50% below 80%, 90% and over the limit. A user who drops from over the limit to 95% was at level 3 and still is, so they aren't listed, unless you change the ladder by saving and loading.
 - A count gives exactly how many users are at each level, and how many of those are borderline.
 
@@ -236,7 +265,7 @@ These hold for scans, looks, counts, saving and loading alike.
 - None of them allocates or frees memory, **except in JavaScript, where they may, and scans do.** To have a native or Wasm release of your own program check this again, put `claim never allocates` and `claim never frees` on the function that calls them.
 - They always return, and only panic on the caller's mistakes that the next section lists. Packing never panics.
 
-The proofs are about the source, and trust the compiler and Stet's standard library, including its floats and its CRC-32. They say nothing of speed, of which instructions read the records, or of running out of stack. The claims on a call are beside it, and those that go from a usage and a limit to a float, a match or a finished list are in proved.stet. Those about true levels and crossings are in proved_ladders.stet, and those about restarts in proved_saving.stet.
+The proofs are about the source, and trust the compiler and Stet's standard library, including its floats and its CRC-32. They say nothing of speed, of which instructions read the records, or of running out of stack. The claims on a call are beside it, and those that go from a usage and a limit to a float, a match or a finished list are in proved.stet. Those about true levels, crossings and putting moves back are in proved_ladders.stet, and those about restarts in proved_saving.stet.
 
 ## What's only tested, or checked at run time
 - That a record takes two bytes, and a standing one, is tested.

@@ -59,6 +59,18 @@ test "a new or refreshed entry starts from level 0, and each memory is on its ow
   expect look_once(records, usual_ladder(), edit other) == ["0: 0 to 1", "1: 0 to 2", "2: 0 to 3"]
 }
 
+test "a move whose remembered standing is put back is listed again, unless the user goes back too" {
+  var memory = fresh(1), found = [Move {}; 8]
+  _ = look_once([Ratio.pack(1001, 1000)], usual_ladder(), edit memory)
+  for _ in 0..2 {
+    batch = look([Ratio.pack(0, 1000)], usual_ladder(), edit memory, 0, edit found)
+    expect described(found[..batch.count]) == ["0: 3 to 0"]
+    memory[found[0].user] = found[0].remembered
+  }
+
+  expect look_once([Ratio.pack(1200, 1000)], usual_ladder(), edit memory).is_empty()
+}
+
 test "with a changed ladder, standings are compared as they are" {
   var memory = fresh(6)
   _ = look_once(six_users(), usual_ladder(), edit memory)

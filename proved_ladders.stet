@@ -127,6 +127,46 @@ pub fn look_once(
   batch
 }
 
+// The caller fails to act on some of a batch's moves, and puts those back. A memory is all that a
+// look keeps, so it's as if this one hadn't passed those users.
+pub fn put_back(
+  records: [Ratio],
+  ladder: Ladder,
+  has_failed: [Bool],
+  edit memory: [Standing],
+  from: Size,
+  edit found: [Move],
+) -> Batch {
+  require from <= records.size, found.size > 0
+  require memory.size == records.size, has_failed.size == records.size
+
+  claim every user, record in records {
+    memory[user]
+      == if from <= user < result.next and not has_failed[user] {
+        ladder.standing(record)
+      } else {
+        (old memory)[user]
+      }
+  }
+
+  batch = look_once(records, ladder, edit memory, from, edit found)
+  spec looked = copy memory
+  for at, move in found[..batch.count] {
+    invariant every user in 0..records.size {
+      memory[user]
+        == if has_failed[user] and is_among(found[..at], user) {
+          (old memory)[user]
+        } else {
+          looked[user]
+        }
+    }
+
+    if has_failed[move.user] { memory[move.user] = move.remembered }
+  }
+
+  batch
+}
+
 proof fn who_is_listed(
   records: [Ratio],
   ladder: Ladder,

@@ -69,7 +69,8 @@ pub fn scan_pairs(records: [Ratio], threshold: Threshold, from: Size, edit found
 
 // Writes the users whose standing isn't the one in `memory`, or is borderline, to `found`, and
 // remembers their present standings. It goes in batches from the user `from`, just as `scan` does.
-// The memory has an entry for each record, which starts as `Standing.fresh()`.
+// The memory has an entry for each record, which starts as `Standing.fresh()`. If you fail to act
+// on a move, put its `remembered` straight back, and it's as if the look hadn't passed that user.
 pub fn look(
   records: [Ratio],
   ladder: Ladder,
