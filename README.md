@@ -84,6 +84,21 @@ fn main() -> u8 {
 
 demo/main.stet is a small service that raises its alerts this way. To run it: `stet build demo/main.stet -o tmp/demo && tmp/demo`.
 
+### Small limits can make every look list millions
+A record can't tell 8/10 from 79,999/100,000, so **a user who is exactly on a share is borderline, and is listed by every look.** With ten million users, where user n has used n modulo 10 of a limit of 10, lines at 80% and 90% make each look list 2,000,000 though nobody moves. So does a line at 100%, if a fifth of them stop there. `count` shows how many are borderline.
+
+A line just below the share, such as `:share(799, 1000)`, avoids that if it packs lower than the share does, and few users sit on the new line. 79.9% packs lower than 80%, but 79.99% doesn't. With 79.9% and 89.9%, a second look at those ten million lists nobody. With limits of 1,000, though, the users at 799 just take the place of those at 800.
+
+**That alerts early anyone who has reached the new line but not the share,** such as a user at 799/1000 or 79,999/100,000. If you don't read full precision for borderline users, it also alerts those who pack the same as the new line. Small enough limits leave room for neither:
+
+| Share | Line | Borderline on that line | Nobody is borderline or early with a limit of up to |
+|-|-|-|-|
+| 80% | 79.9% | About 79.88% to 79.93% | 173 |
+| 90% | 89.9% | About 89.89% to 89.94% | 98 |
+| 100% | 99.9% | About 99.85% to 99.90% | 682 |
+
+So a service that throttles at 99.9% would throttle a user at 999/1000, who has a unit left. `:over_limit` is never borderline or early, but doesn't match a user who stops exactly at the limit.
+
 ### If you fail to act on a move
 A look remembers a move as it lists it. **If you can't act on one, put its remembered standing straight back, and it's as if that look hadn't passed the user.** The next look lists them again, unless they've gone back to that standing and it isn't borderline. Do it before you save, load or look at that user again.
 
@@ -268,6 +283,7 @@ These hold for scans, looks, counts, saving and loading alike.
 The proofs are about the source, and trust the compiler and Stet's standard library, including its floats and its CRC-32. They say nothing of speed, of which instructions read the records, or of running out of stack. The claims on a call are beside it, and those that go from a usage and a limit to a float, a match or a finished list are in proved.stet. Those about true levels, crossings and putting moves back are in proved_ladders.stet, and those about restarts in proved_saving.stet.
 
 ## What's only tested, or checked at run time
+- The numbers of users and the limits under "Small limits can make every look list millions" are tested.
 - That a record takes two bytes, and a standing one, is tested.
 - That wider damage slips through about once in four billion times is what a 32-bit checksum gives for accidents, and isn't proved. One run of 4,096 zeroed bytes is tested.
 - Which reason a refused ladder or a failed load gives, and its message, are tested.

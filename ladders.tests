@@ -61,6 +61,23 @@ test "the smallest and the largest shares are lines too" {
   expect standing_of(lines, each(65_505, u64.max_value()), each(0, 1)) == "2b"
 }
 
+// README.md gives these numbers.
+test "a line just below a share is neither borderline nor early until limits reach a certain size" {
+  (percent, first_limit): (u64, u64) = each((80, 174), (90, 99), (100, 683))
+  ladder = Ladder.new([:share(10 * percent - 1, 1000)])
+  for limit in 1..=first_limit {
+    // A usage that's further from the share is further from the line too.
+    reached = (limit * percent).ceil_div(100)
+    expect written(ladder.standing(Ratio.pack(reached, limit))) == "1"
+    expect written(ladder.standing(Ratio.pack(reached - 1, limit)))
+      == if limit < first_limit { "0" } else { "1b" }
+  }
+}
+
+test "a line that's too close below a share packs the same, and doesn't help" {
+  expect standing_of([:share(7999, 10_000)], 8, 10) == "1b"
+}
+
 test "a fresh standing is that of a user with no usage" {
   expect written(Standing.fresh()) == "0"
   expect usual_ladder().standing(Ratio.pack(0, 0)) == Standing.fresh()
