@@ -1,7 +1,7 @@
 # Notes
 
 ## Open questions about the spec
-1. **Is it all right that the first look after a load lists everyone who was saved at level 8?** A loaded memory should count as the one that was saved, with two users in a byte. But there are 17 standings (level 0, and levels 1 to 8 with or without being borderline), and a byte can't hold all 289 pairs of them. Forgetting that a user was borderline would break rule 7. So a user at level 8 always comes back borderline, and may be listed once without having moved. Only a ladder of eight lines has that level. To bring every memory back exactly would take more than half a byte for each user.
+None.
 
 ## Rules that must always hold
 1. A packed ratio is never below the true ratio, so nobody who is over a limit appears to be under it.
@@ -37,8 +37,8 @@ These are for saving and loading a memory.
 - A saved memory has two users in each byte, and a fixed number of bytes more, which is at most 64. An odd user at the end has a byte alone. The layout is the same on every machine.
 - Saving leaves the memory as it was, and may be done between the batches of a look. It panics if the buffer isn't exactly the right size.
 - Saving and loading each take the ladder in use. Two ladders are the same if they give every record the same standing.
-- With the same ladder, loading overwrites every entry with the standing that was saved, except that a user at level 8 always comes back borderline. A fresh entry comes back fresh.
+- With the same ladder, loading overwrites every entry with the standing that was saved, except that a user at level 8 always comes back borderline, and may be listed once without having moved. A fresh entry comes back fresh.
 - With another ladder, the load succeeds, and all who were saved above level 0 come back borderline. If the checksum is right but the header names no possible ladder, that counts as another ladder too.
 - Loading fails if there are too few bytes or too many, if all are 0 or all are 255, if a different number of users was saved, or if saving could never have written their mark, standings or checksum. The failure says why. Damage to several bytes may slip through about once in four billion times.
 - Bytes in the earlier layout, which has no header, load only when the caller asks for it. Nothing saves in it.
-- Neither needs records, and the caller reads and writes the files.
+- Neither needs records, and the caller reads and writes the files. Saving after each round, keeping users in their positions and keeping the level last acted on are up to the caller too.
