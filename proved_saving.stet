@@ -38,17 +38,12 @@ proof fn same_codes_mean_same_ladder(a: Ladder, b: Ladder) {
   if is_same_codes {
     prove a.size == b.size
     prove every cut in 0..2 * a.size { a.cuts[cut] == b.cuts[cut] }
-    prove every record: Ratio { a.standing(record) == b.standing(record) } by {
-      ladders.first_cuts_are_passed(a, record)
-      ladders.first_cuts_are_passed(b, record)
-    }
   }
 
   if is_same_ladder(a, b) {
     // Infinity matches every line.
     prove a.size == b.size by {
       infinity = ratio.with_bits(0x7c00)
-      prove a.standing(infinity) == b.standing(infinity)
       ladders.first_cuts_are_passed(a, infinity)
       ladders.first_cuts_are_passed(b, infinity)
     }
@@ -56,7 +51,6 @@ proof fn same_codes_mean_same_ladder(a: Ladder, b: Ladder) {
     // If two cuts differed, the record at the higher one would be past only the lower.
     prove every cut in 0..2 * a.size { a.cuts[cut] == b.cuts[cut] } by {
       record = ratio.with_bits(u16(max(a.cuts[cut], b.cuts[cut])))
-      prove a.standing(record) == b.standing(record)
       ladders.first_cuts_are_passed(a, record)
       ladders.first_cuts_are_passed(b, record)
     }
@@ -115,13 +109,9 @@ proof fn one_way_to_save(memory: [Standing], ladder: Ladder, a: [u8], b: [u8]) {
 
   claim a == b
 
-  end = a.size - 4
-  prove a.size == b.size
   prove a[..12] == b[..12]
-  prove a[12..28] == b[12..28]
+
   one_way_to_save_standings(memory, saving.standings_in(a), saving.standings_in(b))
-  prove a[..end] == b[..end]
-  prove a[end..] == b[end..]
 }
 
 proof fn one_way_to_save_standings(memory: [Standing], a: [u8], b: [u8]) {
@@ -164,12 +154,7 @@ proof fn changed_byte_breaks_the_checksum(saved: [u8], changed: [u8], at: Int) {
   claim not saving.has_checksum(changed)
 
   end = saved.size - 4
-  if at < end {
-    crc.crc32_shows_change(0, saved[..end], at, changed[at])
-    prove changed[..end] == saved[..end].with_item_at(at, changed[at])
-  } else {
-    prove changed[..end] == saved[..end]
-  }
+  if at < end { crc.crc32_shows_change(0, saved[..end], at, changed[at]) }
 }
 
 // A crash or an erased disk leaves bytes like these.

@@ -75,7 +75,8 @@ pub fn load(bytes: [u8], ladder: Ladder, edit memory: [Standing]) fails LoadErro
   }
 }
 
-// The header has these and not a hash of them, so that no two ladders can be taken for each other.
+// A line's number in the header, which for a share is the bits of its record. The header has these
+// and not a hash of them, so that no two ladders can be taken for each other.
 pub fn line_code(ladder: Ladder, at: Size) -> u16 {
   if at >= ladder.size { return 0 }
 
