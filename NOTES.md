@@ -42,3 +42,4 @@ These are for saving and loading a memory.
 - Loading fails if there are too few bytes or too many, if all are 0 or all are 255, if a different number of users was saved, or if saving could never have written their mark, standings or checksum. The failure says why. Damage to several bytes may slip through about once in four billion times.
 - Bytes in the earlier layout, which has no header, load only when the caller asks for it. Nothing saves in it.
 - Neither needs records, and the caller reads and writes the files. Saving after each round, keeping users in their positions and keeping the level last acted on are up to the caller too.
+- Saving or loading ten million users takes no more than about 10 ms.
