@@ -29,6 +29,12 @@ test "each line has to match fewer records than the one before it" {
   expect Ladder.new([:share(70_000, 1), :share(80_000, 1)]) fails :not_rising(1)
 }
 
+test "a ladder with several faults is refused for its size, or else for its first bad line" {
+  expect Ladder.new(percents([0, 10, 20, 30, 40, 50, 60, 70, 80])) fails :too_many_lines
+  expect Ladder.new(percents([90, 80, 0])) fails :not_rising(1)
+  expect Ladder.new(percents([80, 0, 70])) fails :zero_share(1)
+}
+
 fn message(error: LadderError) -> Text { "{error}" }
 
 test message {

@@ -71,6 +71,19 @@ test "a move whose remembered standing is put back is listed again, unless the u
   expect look_once([Ratio.pack(1200, 1000)], usual_ladder(), edit memory).is_empty()
 }
 
+test "a move that's put back between batches waits for the next look" {
+  var memory = fresh(6), found = [Move {}; 2]
+  expect look(six_users(), usual_ladder(), edit memory, 0, edit found).next == 4
+  expect described(found) == ["2: 0 to 1", "3: 0 to 2"]
+  memory[2] = found[0].remembered
+
+  expect look(six_users(), usual_ladder(), edit memory, 4, edit found).next == 6
+  expect described(found) == ["4: 0 to 3", "5: 0 to 3"]
+  expect memory.map(written) == ["0", "0", "0", "2", "3", "3"]
+  expect look_once(six_users(), usual_ladder(), edit memory) == ["2: 0 to 1"]
+  expect look_once(six_users(), usual_ladder(), edit memory).is_empty()
+}
+
 test "with a changed ladder, standings are compared as they are" {
   var memory = fresh(6)
   _ = look_once(six_users(), usual_ladder(), edit memory)

@@ -188,6 +188,24 @@ test "five users and six take as many bytes, but neither loads as the other" {
   expect refusal(saved(fresh(6)), 5) == :wrong_user_count(6)
 }
 
+test "a memory grows by loading it at its saved size, and then adding fresh entries" {
+  var memory = fresh(5)
+  _ = look_once(six_users()[..5], usual_ladder(), edit memory)
+  expect refusal(saved(memory), 6) == :wrong_user_count(5)
+
+  memory = restarted(memory)
+  memory.push(Standing.fresh())
+  expect look_once(six_users(), usual_ladder(), edit memory) == ["5: 0 to 3"]
+}
+
+test "damaged bytes of the wrong size are refused for their size" {
+  var bytes = saved(six_looked_at()[..5])
+  bytes[29] ^= 1
+  expect refusal(bytes, each(5, 6)) == :damaged
+  expect refusal(bytes, 4) == :too_many_bytes(34)
+  expect refusal(bytes, 7) == :too_few_bytes(36)
+}
+
 // Changes a byte of five users' memory, and makes the checksum match.
 fn forged(at: Size, byte: u8) -> List<u8> {
   var bytes = saved(fresh(5))
@@ -234,6 +252,38 @@ test "with another ladder, everyone above level 0 comes back borderline, and is 
   expect look_once(records, with_half_added(), edit memory)
     == ["1: 0 to 1b", "2: 1b to 2", "3: 2b to 3", "4: 3b to 3", "5: 3b to 4"]
   expect look_once(records, with_half_added(), edit memory) == ["1: 1b to 1b"]
+}
+
+test "a saved level comes back even if the new ladder has none so high" {
+  short = Ladder.new([:over_limit])
+  var memory = reloaded(six_looked_at(), usual_ladder(), short)
+  expect memory.map(written) == ["0", "0", "1b", "2b", "3b", "3b"]
+  expect look_once(six_users(), short, edit memory)
+    == ["2: 1b to 0", "3: 2b to 0", "4: 3b to 1", "5: 3b to 1"]
+  expect look_once(six_users(), short, edit memory).is_empty()
+}
+
+test "a move that's put back after a change of ladder is listed again" {
+  var records = six_users(), memory = reloaded(six_looked_at(), usual_ladder(), with_half_added())
+  records[4] = Ratio.pack(950, 1000)
+  var found = [Move {}; 8]
+  _ = usage_ratios.look(records, with_half_added(), edit memory, 0, edit found)
+  expect found[3].user == 4
+  memory[4] = found[3].remembered
+
+  expect look_once(records, with_half_added(), edit memory) == ["1: 1b to 1b", "4: 3b to 3"]
+  expect look_once(records, with_half_added(), edit memory) == ["1: 1b to 1b"]
+}
+
+test "a header with the right checksum and an impossible ladder counts as another ladder" {
+  var bytes = saved(six_looked_at()), memory = fresh(6)
+  bytes[12..28].fill(0)
+  bytes.store_le32(31, 0xb76d_256c)
+  usage_ratios.load(bytes, usual_ladder(), edit memory)
+  expect memory.map(written) == ["0", "0", "1b", "2b", "3b", "3b"]
+  expect look_once(six_users(), usual_ladder(), edit memory)
+    == ["2: 1b to 1", "3: 2b to 2", "4: 3b to 3", "5: 3b to 3"]
+  expect saved(memory) == saved(six_looked_at())
 }
 
 test "ladders are the same if their standings are, however their lines are written" {

@@ -1,6 +1,8 @@
 import sim
 import tasks
 
+import ./samples
+
 data Account { usage: u64, limit: u64 }
 
 fn records_of(accounts: [Account]) -> List<Ratio> {
@@ -44,6 +46,22 @@ test "a full buffer stops the scan at the first user who doesn't fit" {
   expect found == [0, 2]
   expect scan(records, Threshold.over_limit(), 4, edit found) == Batch { count: 1, next: 6 }
   expect found == [4, 2]  // The 2 is left from the first batch.
+}
+
+test "a scan for 100% and a count both take in a user who packs the same as it" {
+  records = samples.six_users() + samples.packed([(99_999, 100_000), (999, 1000)])
+  full = Threshold.at_least(100, 100)
+  var found: [Size; 3] = [0; 3], paired = copy found
+  expect scan(records, full, 0, edit found) == Batch { count: 3, next: 6 }
+  expect scan_pairs(records, full, 0, edit paired) == Batch { count: 3, next: 6 }
+  expect found == [3, 4, 5] and paired == found
+  expect scan(records, full, 6, edit found) == Batch { count: 1, next: 8 }
+  expect scan_pairs(records, full, 6, edit paired) == Batch { count: 1, next: 8 }
+  expect found[0] == 6 and paired == found
+
+  counted = count(records, Ladder.new([:share(100, 100), :over_limit]))
+  expect counted.map(level => level.users) == [4, 2, 2, 0, 0, 0, 0, 0, 0]
+  expect counted.map(level => level.borderline) == [0, 2, 0, 0, 0, 0, 0, 0, 0]
 }
 
 test "repacking a user changes what the next scan lists" {
