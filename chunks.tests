@@ -1,15 +1,6 @@
 import random
-import ./usage_ratios
 
-// The buffers start the same, so this also shows that no junk is left after the last user.
-fn expect_plain_batch(records: [Ratio], threshold: Threshold, from: Size, room: Size) {
-  var single = List<Size>.filled_by(room, k => 1_000_000 + k), found = copy single
-  var paired = copy single
-  batch = scans.scan_singly(records, threshold, from, edit single)
-  expect usage_ratios.scan(records, threshold, from, edit found) == batch
-  expect usage_ratios.scan_pairs(records, threshold, from, edit paired) == batch
-  expect found == single and paired == single
-}
+import ./samples { expect_same_scans }
 
 fn over_where(size: Size, is_over: fn(Size) -> Bool) -> List<Ratio> {
   (over, under) = (Ratio.pack(1001, 1000), Ratio.pack(1, 1))
@@ -19,15 +10,15 @@ fn over_where(size: Size, is_over: fn(Size) -> Bool) -> List<Ratio> {
 test "a group may have any number of matches, at either end" {
   matches = each(0..=group_size)
   leading = over_where(chunk_size + 5, user => user % group_size < matches)
-  expect_plain_batch(leading, Threshold.over_limit(), 0, 2000)
-  expect_plain_batch(leading.reversed(), Threshold.over_limit(), 5, 2000)
+  expect_same_scans(leading, Threshold.over_limit(), 0, 2000)
+  expect_same_scans(leading.reversed(), Threshold.over_limit(), 5, 2000)
 }
 
 test "the buffer may fill up at the end of a group, a chunk or the stage" {
   step = each(1, 4, 16)
   records = over_where(stage_size * step + 2 * chunk_size, user => user % step == 0)
   for edge in [least_room, 256, stage_size] {
-    for room in edge - 1..=edge + 2 { expect_plain_batch(records, Threshold.over_limit(), 0, room) }
+    for room in edge - 1..=edge + 2 { expect_same_scans(records, Threshold.over_limit(), 0, room) }
   }
 }
 
@@ -35,7 +26,7 @@ test "a lone match is found on either side of the end of a chunk or a span" {
   edge = each(1, chunk_size, span_size, span_size + chunk_size)
   for lone in [edge - 1, edge] {
     records = over_where(span_size + chunk_size + 1, user => user == lone)
-    expect_plain_batch(records, Threshold.over_limit(), 0, least_room)
+    expect_same_scans(records, Threshold.over_limit(), 0, least_room)
   }
 }
 
@@ -43,7 +34,7 @@ test "a batch that's full, or nearly, looks past a long gap for its next user" {
   early = each(least_room - 1, least_room, least_room + 1)
   last = span_size + chunk_size
   records = over_where(last + chunk_size, user => user < early or user == last)
-  expect_plain_batch(records, Threshold.over_limit(), 0, least_room)
+  expect_same_scans(records, Threshold.over_limit(), 0, least_room)
 }
 
 // Stretches in which few or many match, of records next to the threshold or at the range's ends.
@@ -70,5 +61,5 @@ test "long scans agree with the single scan, from any start and with any room" (
   threshold = Threshold.at_least(u64(steps), 1 << 24)
   records = any_records(edit rng, threshold)
   from = rng.below(records.size / 4 + 1)
-  expect_plain_batch(records, threshold, from, rng.between(1, 1 << rng.between(6, 12)))
+  expect_same_scans(records, threshold, from, rng.between(1, 1 << rng.between(6, 12)))
 }

@@ -1,7 +1,9 @@
 import random
 
 import ./ladders { Line }
-import ./samples { any_lines, edge_records, model_standing, packed, six_users, usual_ladder }
+import ./samples {
+  any_lines, edge_records, model_standing, model_threshold, packed, six_users, usual_ladder,
+}
 import ./usage_ratios
 
 test "a count has the users at each level, and how many of them are borderline" {
@@ -32,7 +34,7 @@ fn expect_model_counts(records: [Ratio], lines: [Line]) {
 test "counts agree with the model, on either side of a chunk's end" (seed: u64) {
   var rng = random.new(seed)
   lines = any_lines(edit rng)
-  edges = edge_records(lines)
+  edges = edge_records(lines.map(model_threshold))
   size = [rng.below(100), chunk_size + rng.between(-1, 1), rng.below(3 * chunk_size)][rng.below(3)]
   expect_model_counts(List.filled_by(size, _ => edges[rng.below(edges.size)]), lines)
 }

@@ -1,7 +1,10 @@
 import random
 import sim
 
-import ./samples { any_lines, edge_records, model_standing, percents, usual_ladder, written }
+import ./samples {
+  any_lines, edge_records, eight_lines, model_standing, model_threshold, percent_lines,
+  usual_ladder, written,
+}
 
 fn standing_of(lines: [Line], usage: u64, limit: u64) -> Text {
   written(Ladder.new(lines).standing(Ratio.pack(usage, limit)))
@@ -9,8 +12,8 @@ fn standing_of(lines: [Line], usage: u64, limit: u64) -> Text {
 
 test "a ladder has one to eight lines" {
   expect Ladder.new([]) fails :no_lines
-  expect Ladder.new(percents([10, 20, 30, 40, 50, 60, 70, 80, 90])) fails :too_many_lines
-  expect Ladder.new(percents([10, 20, 30, 40, 50, 60, 70, 80])).size == 8
+  expect Ladder.new(eight_lines() + percent_lines([90])) fails :too_many_lines
+  expect Ladder.new(eight_lines()).size == 8
   expect Ladder.new([:over_limit]).size == 1
 }
 
@@ -21,7 +24,7 @@ test "a share of zero, or of a zero whole, is refused without a panic" {
 }
 
 test "each line has to match fewer records than the one before it" {
-  expect Ladder.new(percents([90, 80])) fails :not_rising(1)
+  expect Ladder.new(percent_lines([90, 80])) fails :not_rising(1)
   expect Ladder.new([:share(90, 100), :share(90_001, 100_000)]) fails :not_rising(1)
   expect Ladder.new([:over_limit, :share(10_001, 10_000)]) fails :not_rising(1)
   expect Ladder.new([:share(10_001, 10_000), :over_limit]) fails :not_rising(1)
@@ -30,9 +33,9 @@ test "each line has to match fewer records than the one before it" {
 }
 
 test "a ladder with several faults is refused for its size, or else for its first bad line" {
-  expect Ladder.new(percents([0, 10, 20, 30, 40, 50, 60, 70, 80])) fails :too_many_lines
-  expect Ladder.new(percents([90, 80, 0])) fails :not_rising(1)
-  expect Ladder.new(percents([80, 0, 70])) fails :zero_share(1)
+  expect Ladder.new(percent_lines([0]) + eight_lines()) fails :too_many_lines
+  expect Ladder.new(percent_lines([90, 80, 0])) fails :not_rising(1)
+  expect Ladder.new(percent_lines([80, 0, 70])) fails :zero_share(1)
 }
 
 fn message(error: LadderError) -> Text { "{error}" }
@@ -93,7 +96,7 @@ test "standings agree with the model on either side of every line" (seed: u64) {
   var rng = random.new(seed)
   lines = any_lines(edit rng)
   ladder = Ladder.new(lines)
-  for record in edge_records(lines) {
+  for record in edge_records(lines.map(model_threshold)) {
     expect written(ladder.standing(record)) == model_standing(lines, record)
   }
 }

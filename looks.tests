@@ -4,8 +4,8 @@ import tasks
 
 import ./ladders { Line }
 import ./samples {
-  any_lines, described, edge_records, fresh, look_once, model_standing, packed, percents, six_users,
-  usual_ladder, written,
+  any_lines, described, edge_records, eight_lines, fresh, look_once, model_standing,
+  model_threshold, packed, percent_lines, six_users, usual_ladder, written,
 }
 import ./usage_ratios { look }
 
@@ -87,7 +87,7 @@ test "a move that's put back between batches waits for the next look" {
 test "with a changed ladder, standings are compared as they are" {
   var memory = fresh(6)
   _ = look_once(six_users(), usual_ladder(), edit memory)
-  expect look_once(six_users(), Ladder.new(percents([40])), edit memory)
+  expect look_once(six_users(), Ladder.new(percent_lines([40])), edit memory)
     == ["1: 0 to 1", "3: 2 to 1", "4: 3 to 1", "5: 3 to 1"]
 }
 
@@ -112,7 +112,7 @@ test "a look may start at the very end, with room for one user" {
   expect look_at(users, users, users, 1) == Batch { count: 0, next: users }
 }
 
-// Takes one batch, and checks all that it did against the ticket's words.
+// Takes one batch, and checks all that it did against a model that goes a user at a time.
 fn expect_model_batch(
   records: [Ratio],
   lines: [Line],
@@ -146,7 +146,7 @@ test "looks agree with the model, as users are repacked and the ladder changes" 
   var records = List.filled(rng.between(1, 300), Ratio.pack(0, 1)), memory = fresh(records.size)
   for _ in 0..6 {
     if rng.chance(0.2) { lines = any_lines(edit rng) }
-    edges = edge_records(lines)
+    edges = edge_records(lines.map(model_threshold))
     for _ in 0..rng.below(1 << rng.below(10)) {
       records[rng.below(records.size)] = edges[rng.below(edges.size)]
     }
@@ -193,7 +193,7 @@ test "one user's move is found at any place in a block, or in what's left after 
 }
 
 test "a look agrees with the model wherever the buffer fills up" {
-  lines = percents([10, 20, 30, 40, 50, 60, 70, 80])
+  lines = eight_lines()
   records = List.filled_by(131, user => Ratio.pack(u64(user % 18), 20))
   from: Size = each(0, 1, 67)
   for room in 1..=131 {

@@ -1,6 +1,6 @@
 const most = u64.max_value()
 
-fn packed(usage: u64, limit: u64) -> F32 { Ratio.pack(usage, limit).to_f16().to_f32() }
+fn packed_float(usage: u64, limit: u64) -> F32 { Ratio.pack(usage, limit).to_f16().to_f32() }
 
 // The value of a finite F16 in steps, according to std and not to this package.
 fn float_steps(bits: Int) -> i128 {
@@ -33,11 +33,11 @@ fn plain_bits(usage: u64, limit: u64) -> Int {
 }
 
 test "a ratio that an F16 can hold is kept, and any other is rounded upward" {
-  expect packed(1, 2) == 0.5
-  expect packed(7, 7) == 1.0
-  expect packed(65_504, 1) == 65_504.0
-  expect packed(1, 3) == 1366.0 / 4096.0  // The nearest is 1365 / 4096.
-  expect packed(2049, 1) == 2050.0
+  expect packed_float(1, 2) == 0.5
+  expect packed_float(7, 7) == 1.0
+  expect packed_float(65_504, 1) == 65_504.0
+  expect packed_float(1, 3) == 1366.0 / 4096.0  // The nearest is 1365 / 4096.
+  expect packed_float(2049, 1) == 2050.0
 }
 
 test "zero usage packs as exactly zero" { expect Ratio.pack(0, each(0, 1, most)).bits() == 0 }
@@ -49,8 +49,8 @@ test "any usage of a zero limit packs as over" {
 
 test "the extreme ratios round upward too" {
   expect Ratio.pack(1, most).bits() == 1
-  expect packed(65_504_001, 1000) == F32.infinity()
-  expect packed(most, 1) == F32.infinity()
+  expect packed_float(65_504_001, 1000) == F32.infinity()
+  expect packed_float(most, 1) == F32.infinity()
 }
 
 test "one unit over is over, even where a float couldn't tell" {
@@ -66,7 +66,7 @@ test "every F16 packs as itself, and a little more packs as the next one" {
   for bits in 0..0x7c00 {
     usage = u64(float_steps(bits)) * scale
     expect Ratio.pack(usage, limit).bits() == bits
-    expect F64(packed(usage, limit)) * 16_777_216.0 == F64(Int(float_steps(bits)))
+    expect F64(packed_float(usage, limit)) * 16_777_216.0 == F64(Int(float_steps(bits)))
     expect Ratio.pack(usage + 1, limit).bits() == bits + 1
   }
 }

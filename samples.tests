@@ -1,17 +1,24 @@
-// What the tests of ladders, looks, counts and saving share.
+// The samples, models and checks that several files of tests share.
 import random
 
 import ./ladders { Ladder, Line, Standing }
 import ./looks { Move }
 import ./ratio { Ratio, Threshold }
+import ./scans
 import ./usage_ratios { look }
 
-pub fn percents(parts: [u64]) -> List<Line> { parts.map(part => Line.share(part, 100)) }
+pub fn percent_lines(parts: [u64]) -> List<Line> { parts.map(part => Line.share(part, 100)) }
 
 pub fn usual_ladder() -> Ladder { Ladder.new([:share(80, 100), :share(90, 100), :over_limit]) }
 
+pub fn eight_lines() -> List<Line> { percent_lines([10, 20, 30, 40, 50, 60, 70, 80]) }
+
 pub fn packed(accounts: [(u64, u64)]) -> List<Ratio> {
   accounts.map(((usage, limit)) => Ratio.pack(usage, limit))
+}
+
+pub fn percent_records(usages: [u64]) -> List<Ratio> {
+  packed(usages.map(usage => (usage, u64(100))))
 }
 
 pub fn six_users() -> List<Ratio> {
@@ -45,7 +52,7 @@ pub fn model_standing(lines: [Line], record: Ratio) -> Text {
   "{level}{if is_borderline { "b" } else { "" }}"
 }
 
-fn model_threshold(line: Line) -> Threshold {
+pub fn model_threshold(line: Line) -> Threshold {
   if line is :share(part, whole) { Threshold.at_least(part, whole) } else { Threshold.over_limit() }
 }
 
@@ -72,13 +79,28 @@ pub fn any_lines(edit rng: random.Rng) -> List<Line> {
   lines
 }
 
-// The records at each line and next to it, and at the ends of the range.
-pub fn edge_records(lines: [Line]) -> List<Ratio> {
+// The records at each threshold and next to it, and at the range's ends, where a carry would show.
+pub fn edge_records(thresholds: [Threshold]) -> List<Ratio> {
   var edges: List<Int> = [0, 0x7c00]
-  for line in lines {
-    lowest = Int(model_threshold(line).lowest.bits())
-    edges.extend([lowest - 1, lowest, min(lowest + 1, 0x7c00)])
+  for threshold in thresholds {
+    lowest = Int(threshold.lowest.bits())
+    edges.extend([max(lowest - 1, 0), lowest, min(lowest + 1, 0x7c00)])
   }
 
   edges.map(bits => ratio.with_bits(u16(bits)))
+}
+
+// Takes one batch with every scan, and compares each with the single scan's. The buffers start the
+// same, so this also shows that no junk is left after the last user.
+pub fn expect_same_scans(records: [Ratio], threshold: Threshold, from: Size, room: Size) {
+  blanks = List<Size>.filled_by(room, k => 1_000_000 + k)
+  var single = copy blanks
+  batch = scans.scan_singly(records, threshold, from, edit single)
+
+  var found = List.filled(4, blanks)
+  expect usage_ratios.scan(records, threshold, from, edit found[0]) == batch
+  expect usage_ratios.scan_pairs(records, threshold, from, edit found[1]) == batch
+  expect scans.scan_blocks(records, threshold, from, edit found[2]) == batch
+  expect scans.scan_pairs(records, threshold, from, edit found[3]) == batch
+  for users in found { expect users == single }
 }

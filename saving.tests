@@ -4,11 +4,12 @@ import random
 import sim
 import tasks
 
+import ./ladders { Line }
 import ./looks { Move }
 import ./ratio { Ratio }
 import ./samples {
-  any_lines, described, edge_records, fresh, look_once, model_standing, percents, six_users,
-  usual_ladder, written,
+  any_lines, described, edge_records, eight_lines, fresh, look_once, model_standing,
+  model_threshold, six_users, usual_ladder, written,
 }
 import ./usage_ratios
 
@@ -25,14 +26,15 @@ fn saved_standings(memory: [Standing]) -> List<u8> {
   copy bytes[28..bytes.size - 4]
 }
 
-fn reloaded(memory: [Standing], before: Ladder, after: Ladder) -> List<Standing> {
+// Saves a memory with one ladder, and loads it with the same one or another.
+fn restarted(
+  memory: [Standing],
+  before: Ladder = usual_ladder(),
+  after: Ladder = usual_ladder(),
+) -> List<Standing> {
   var loaded = fresh(memory.size)
   usage_ratios.load(saved(memory, before), after, edit loaded)
   loaded
-}
-
-fn restarted(memory: [Standing], ladder: Ladder = usual_ladder()) -> List<Standing> {
-  reloaded(memory, ladder, ladder)
 }
 
 fn levels(memory: [Standing]) -> List<Size> { memory.map(standing => standing.level()) }
@@ -241,12 +243,12 @@ test "a throttled user who drops back is listed, though a new line gives them th
   var memory = fresh(1)
   _ = look_once([Ratio.pack(1001, 1000)], usual_ladder(), edit memory)
 
-  memory = reloaded(memory, usual_ladder(), with_half_added())
+  memory = restarted(memory, usual_ladder(), with_half_added())
   expect look_once([Ratio.pack(950, 1000)], with_half_added(), edit memory) == ["0: 3b to 3"]
 }
 
 test "with another ladder, everyone above level 0 comes back borderline, and is listed" {
-  var records = six_users(), memory = reloaded(six_looked_at(), usual_ladder(), with_half_added())
+  var records = six_users(), memory = restarted(six_looked_at(), usual_ladder(), with_half_added())
   records[4] = Ratio.pack(950, 1000)
   expect memory.map(written) == ["0", "0", "1b", "2b", "3b", "3b"]
   expect look_once(records, with_half_added(), edit memory)
@@ -256,7 +258,7 @@ test "with another ladder, everyone above level 0 comes back borderline, and is 
 
 test "a saved level comes back even if the new ladder has none so high" {
   short = Ladder.new([:over_limit])
-  var memory = reloaded(six_looked_at(), usual_ladder(), short)
+  var memory = restarted(six_looked_at(), usual_ladder(), short)
   expect memory.map(written) == ["0", "0", "1b", "2b", "3b", "3b"]
   expect look_once(six_users(), short, edit memory)
     == ["2: 1b to 0", "3: 2b to 0", "4: 3b to 1", "5: 3b to 1"]
@@ -264,7 +266,7 @@ test "a saved level comes back even if the new ladder has none so high" {
 }
 
 test "a move that's put back after a change of ladder is listed again" {
-  var records = six_users(), memory = reloaded(six_looked_at(), usual_ladder(), with_half_added())
+  var records = six_users(), memory = restarted(six_looked_at(), usual_ladder(), with_half_added())
   records[4] = Ratio.pack(950, 1000)
   var found = [Move {}; 8]
   _ = usage_ratios.look(records, with_half_added(), edit memory, 0, edit found)
@@ -288,20 +290,32 @@ test "a header with the right checksum and an impossible ladder counts as anothe
 
 test "ladders are the same if their standings are, however their lines are written" {
   same = Ladder.new([:share(4, 5), :share(each(90_000, 90_001), 100_000), :over_limit])
-  var memory = reloaded(six_looked_at(), usual_ladder(), same)
+  var memory = restarted(six_looked_at(), usual_ladder(), same)
   expect memory.map(written) == ["0", "0", "1", "2", "3", "3"]
   expect look_once(six_users(), same, edit memory).is_empty()
 
   // This matches the same records, but makes one of them borderline.
   other = Ladder.new([:share(80, 100), :share(90, 100), :share(10_001, 10_000)])
-  memory = reloaded(six_looked_at(), usual_ladder(), other)
+  memory = restarted(six_looked_at(), usual_ladder(), other)
   expect look_once(six_users(), other, edit memory)
     == ["2: 1b to 1", "3: 2b to 2", "4: 3b to 3", "5: 3b to 3"]
 }
 
 test "a second restart before any look doesn't hide a change of ladder" {
-  memory = reloaded(six_looked_at(), usual_ladder(), with_half_added())
-  expect reloaded(memory, with_half_added(), each(with_half_added(), usual_ladder())) == memory
+  memory = restarted(six_looked_at(), usual_ladder(), with_half_added())
+  expect restarted(memory, with_half_added(), each(with_half_added(), usual_ladder())) == memory
+}
+
+fn expect_model_restart(memory: [Standing], before: [Line], after: [Line]) {
+  is_same = edge_records((before + after).map(model_threshold)).all(record => {
+    model_standing(before, record) == model_standing(after, record)
+  })
+
+  expect restarted(memory, Ladder.new(before), Ladder.new(after)).map(written)
+    == memory.map(standing => {
+      level = standing.level()
+      if level == 8 or (level > 0 and not is_same) { "{level}b" } else { written(standing) }
+    })
 }
 
 test "loading agrees with the model, for ladders that differ in a line or not at all" (seed: u64) {
@@ -309,46 +323,33 @@ test "loading agrees with the model, for ladders that differ in a line or not at
   before = any_lines(edit rng)
   var after = if rng.chance(0.2) { any_lines(edit rng) } else { copy before }
   if after.size > 1 and rng.chance(0.5) { _ = after.remove(rng.below(after.size)) }
-  is_same = edge_records(before + after).all(record => {
-    model_standing(before, record) == model_standing(after, record)
-  })
 
   memory = List.filled_by(rng.below(300), _ => with_step(u8(rng.below(17))))
-  expect reloaded(memory, Ladder.new(before), Ladder.new(after)).map(written)
-    == memory.map(standing => {
-      level = standing.level()
-      if level == 8 or (level > 0 and not is_same) { "{level}b" } else { written(standing) }
-    })
+  expect_model_restart(memory, before, before)
+  expect_model_restart(memory, before, after)
 }
 
-fn eight_lines() -> Ladder { Ladder.new(percents([10, 20, 30, 40, 50, 60, 70, 80])) }
-
 test "all nine levels come back, and only a user at level 8 is listed again, once" {
+  ladder = Ladder.new(eight_lines())
   records = List.filled_by(9, user => Ratio.pack(u64(10 * user + 5), 100))
   var memory = fresh(9)
-  _ = look_once(records, eight_lines(), edit memory)
+  _ = look_once(records, ladder, edit memory)
   expect saved_standings(memory).size == 5
 
-  memory = restarted(memory, eight_lines())
+  memory = restarted(memory, ladder, ladder)
   expect levels(memory) == [0, 1, 2, 3, 4, 5, 6, 7, 8]
-  expect look_once(records, eight_lines(), edit memory) == ["8: 8b to 8"]
-  expect look_once(records, eight_lines(), edit memory).is_empty()
+  expect look_once(records, ladder, edit memory) == ["8: 8b to 8"]
+  expect look_once(records, ladder, edit memory).is_empty()
 }
 
 test "a borderline user who crosses their line during a restart is listed" {
+  ladder = Ladder.new(eight_lines())
   line = each(1..=8)
   var memory = fresh(1)
   just_short = Ratio.pack(u64(line * 100_000 - 1), 1_000_000)
-  expect look_once([just_short], eight_lines(), edit memory) == ["0: 0 to {line}b"]
+  expect look_once([just_short], ladder, edit memory) == ["0: 0 to {line}b"]
 
-  memory = restarted(memory, eight_lines())
-  expect look_once([Ratio.pack(u64(line * 10 + 5), 100)], eight_lines(), edit memory)
+  memory = restarted(memory, ladder, ladder)
+  expect look_once([Ratio.pack(u64(line * 10 + 5), 100)], ladder, edit memory)
     == ["0: {line}b to {line}"]
-}
-
-test "any standings come back as they were, but for level 8 being borderline" (seed: u64) {
-  var rng = random.new(seed)
-  memory = List.filled_by(rng.below(300), _ => with_step(u8(rng.below(17))))
-  expect restarted(memory).map(written)
-    == memory.map(standing => if standing.level() == 8 { "8b" } else { written(standing) })
 }

@@ -1,15 +1,7 @@
 import sim
 import tasks
 
-import ./samples
-
-data Account { usage: u64, limit: u64 }
-
-fn records_of(accounts: [Account]) -> List<Ratio> {
-  accounts.map(account => Ratio.pack(account.usage, account.limit))
-}
-
-fn percents(usages: [u64]) -> List<Ratio> { usages.map(usage => Ratio.pack(usage, 100)) }
+import ./samples { packed, percent_records, six_users }
 
 fn listed(records: [Ratio], threshold: Threshold, room: Size) -> List<Size> {
   var users = List<Size>(), found = List<Size>.filled(room, 0), from: Size = 0
@@ -25,7 +17,7 @@ fn listed(records: [Ratio], threshold: Threshold, room: Size) -> List<Size> {
 }
 
 test "a scan lists the users who are over or near, in order, whatever room it has" {
-  records = percents([101, 0, 100, 89, 90, 5000, 101])
+  records = percent_records([101, 0, 100, 89, 90, 5000, 101])
   room: Size = each(1, 2, 3, 100)
   expect listed(records, Threshold.over_limit(), room) == [0, 5, 6]
   expect listed(records, Threshold.at_least(90, 100), room) == [0, 2, 4, 5, 6]
@@ -35,12 +27,12 @@ test "a scan with no records left finds nobody" {
   var found: [Size; 1] = [7]
   everyone = Threshold.at_least(0, 1)
   expect scan([], everyone, 0, edit found) == Batch { count: 0, next: 0 }
-  expect scan(percents([200]), everyone, 1, edit found) == Batch { count: 0, next: 1 }
+  expect scan(percent_records([200]), everyone, 1, edit found) == Batch { count: 0, next: 1 }
   expect found == [7]
 }
 
 test "a full buffer stops the scan at the first user who doesn't fit" {
-  records = percents([200, 0, 200, 0, 200, 0])
+  records = percent_records([200, 0, 200, 0, 200, 0])
   var found: [Size; 2] = [0, 0]
   expect scan(records, Threshold.over_limit(), 0, edit found) == Batch { count: 2, next: 4 }
   expect found == [0, 2]
@@ -49,7 +41,7 @@ test "a full buffer stops the scan at the first user who doesn't fit" {
 }
 
 test "a scan for 100% and a count both take in a user who packs the same as it" {
-  records = samples.six_users() + samples.packed([(99_999, 100_000), (999, 1000)])
+  records = six_users() + packed([(99_999, 100_000), (999, 1000)])
   full = Threshold.at_least(100, 100)
   var found: [Size; 3] = [0; 3], paired = copy found
   expect scan(records, full, 0, edit found) == Batch { count: 3, next: 6 }
@@ -65,19 +57,19 @@ test "a scan for 100% and a count both take in a user who packs the same as it" 
 }
 
 test "repacking a user changes what the next scan lists" {
-  var records = percents([10, 200, 30])
+  var records = percent_records([10, 200, 30])
   records[0] = Ratio.pack(10, 9)
   records[1] = Ratio.pack(200, 500)
   expect listed(records, Threshold.over_limit(), 8) == [0]
 }
 
-test "a scan for over lists just whom full precision would" (accounts: [Account], room: u8) {
+test "a scan for over lists just whom full precision would" (accounts: [(u64, u64)], room: u8) {
   var over = List<Size>()
-  for user, account in accounts {
-    if account.usage > account.limit { over.push(user) }
+  for user, (usage, limit) in accounts {
+    if usage > limit { over.push(user) }
   }
 
-  expect listed(records_of(accounts), Threshold.over_limit(), Int(room) + 1) == over
+  expect listed(packed(accounts), Threshold.over_limit(), Int(room) + 1) == over
 }
 
 // A field that's added to Ratio would leave every answer right, and make every scan slower.
