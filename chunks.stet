@@ -36,7 +36,7 @@ const prefetch_distance = 4 * chunk_size
 pub type Reading = singly | in_pairs
 
 // Goes by chunks as far as that pays, and leaves the rest of the batch to a simpler scan.
-pub inline fn scan(
+pub inline fn scan_chunks(
   records: [Ratio],
   threshold: Threshold,
   from: Size,
@@ -56,8 +56,8 @@ pub inline fn scan(
 
   spec started = copy found
   rest = match reading {
-    :singly => scans.scan_blocks(records, threshold, start.next, edit found[start.count..])
-    :in_pairs => scans.scan_pairs(records, threshold, start.next, edit found[start.count..])
+    :singly => scans.finish_in_blocks(records, threshold, start.next, edit found[start.count..])
+    :in_pairs => scans.finish_in_pairs(records, threshold, start.next, edit found[start.count..])
   }
 
   batch = Batch { count: start.count + rest.count, next: rest.next }

@@ -15,8 +15,8 @@ test "a group may have any number of matches, at either end" {
 }
 
 test "the buffer may fill up at the end of a group, a chunk or the stage" {
-  step = each(1, 4, 16)
-  records = over_where(stage_size * step + 2 * chunk_size, user => user % step == 0)
+  stride = each(1, 4, 16)
+  records = over_where(stage_size * stride + 2 * chunk_size, user => user % stride == 0)
   for edge in [least_room, 256, stage_size] {
     for room in edge - 1..=edge + 2 { expect_same_scans(records, Threshold.over_limit(), 0, room) }
   }

@@ -2,7 +2,7 @@
 
 must not panic
 
-import ./ladders { Ladder, is_past, max_lines, step_of }
+import ./ladders { Ladder, is_past, max_lines, rung_of }
 import ./ratio { Ratio }
 
 // How many users are at one level, and how many of those are borderline.
@@ -24,9 +24,9 @@ pub fn count(records: [Ratio], ladder: Ladder) -> Counts {
   }
 
   prove every level in 0..max_lines + 1 {
-    users_at(records, ladder, level)
+    users_at_level(records, ladder, level)
         == users_above(records, ladder, 2 * level - 2) - users_above(records, ladder, 2 * level)
-      and borderline_at(records, ladder, level)
+      and borderline_at_level(records, ladder, level)
         == users_above(records, ladder, 2 * level - 2) - users_above(records, ladder, 2 * level - 1)
   } by {
     levels_are_differences(records, ladder, level)
@@ -45,37 +45,37 @@ pub fn count(records: [Ratio], ladder: Ladder) -> Counts {
   counts
 }
 
-// A chunk is read once for each cut. It's small, so that the next ones load in the meantime.
-const chunk_size = 512
+// A tile is read once for each cut. It's small, so that the next ones load in the meantime.
+const tile_size = 512
 const prefetch_distance = 4096
 
 simd fn count_past_cuts(records: [Ratio], ladder: Ladder) -> [Size; 2 * max_lines] {
   claim every cut in 0..2 * ladder.size { result[cut] == users_past(records, ladder.cuts[cut]) }
 
   var past: [Size; 2 * max_lines] = [0; 2 * max_lines], at: Size = 0
-  while at + chunk_size <= records.size {
+  while at + tile_size <= records.size {
     invariant every cut in 0..2 * ladder.size {
       past[cut] == users_past(records[..at], ladder.cuts[cut])
     }
 
-    for k in 0..chunk_size / 32 { records.prefetch(at + prefetch_distance + 32 * k) }
-    chunk = records[at..at + chunk_size]
-    for cut in 0..2 * ladder.size { past[cut] += count_past(chunk, ladder.cuts[cut]) }
-    at += chunk_size
+    for k in 0..tile_size / 32 { records.prefetch(at + prefetch_distance + 32 * k) }
+    tile = records[at..at + tile_size]
+    for cut in 0..2 * ladder.size { past[cut] += count_past(tile, ladder.cuts[cut]) }
+    at += tile_size
   }
 
   for cut in 0..2 * ladder.size { past[cut] += count_past(records[at..], ladder.cuts[cut]) }
   past
 }
 
-inline fn count_past(chunk: [Ratio], cut: i16) -> i16 {
-  require chunk.size <= chunk_size
+inline fn count_past(tile: [Ratio], cut: i16) -> i16 {
+  require tile.size <= tile_size
 
-  claim result == users_past(chunk, cut)
+  claim result == users_past(tile, cut)
 
   // A vector's comparison gives -1 for true.
   var negated: i16 = 0
-  for record in chunk {
+  for record in tile {
     negated += if is_past(record, cut) { -1 } else { 0 }
   }
 
@@ -86,27 +86,27 @@ spec fn users_past(records: [Ratio], cut: i16) -> Int {
   records.count(record => is_past(record, cut))
 }
 
-// How many users stand above this step.
-spec fn users_above(records: [Ratio], ladder: Ladder, step: Int) -> Int {
-  claim if step < 0 { result == records.size }
-  claim if step >= 2 * ladder.size { result == 0 }
+// How many users stand above this rung.
+spec fn users_above(records: [Ratio], ladder: Ladder, rung: Int) -> Int {
+  claim if rung < 0 { result == records.size }
+  claim if rung >= 2 * ladder.size { result == 0 }
 
-  records.count(record => step_of(ladder, record) > step)
+  records.count(record => rung_of(ladder, record) > rung)
 }
 
-pub spec fn users_at(records: [Ratio], ladder: Ladder, level: Int) -> Int {
+pub spec fn users_at_level(records: [Ratio], ladder: Ladder, level: Int) -> Int {
   records.count(record => ladder.standing(record).level() == level)
 }
 
-pub spec fn borderline_at(records: [Ratio], ladder: Ladder, level: Int) -> Int {
+pub spec fn borderline_at_level(records: [Ratio], ladder: Ladder, level: Int) -> Int {
   records.count(
     record => ladder.standing(record).level() == level and ladder.standing(record).is_borderline()
   )
 }
 
 pub spec fn is_count(records: [Ratio], ladder: Ladder, level: Int, counted: LevelCount) -> Bool {
-  counted.users == users_at(records, ladder, level)
-    and counted.borderline == borderline_at(records, ladder, level)
+  counted.users == users_at_level(records, ladder, level)
+    and counted.borderline == borderline_at_level(records, ladder, level)
 }
 
 proof fn past_is_above(records: [Ratio], ladder: Ladder, cut: Int) {
@@ -115,15 +115,15 @@ proof fn past_is_above(records: [Ratio], ladder: Ladder, cut: Int) {
   claim users_past(records, ladder.cuts[cut]) == users_above(records, ladder, cut)
 
   prove every record in records {
-    is_past(record, ladder.cuts[cut]) == (step_of(ladder, record) > cut)
+    is_past(record, ladder.cuts[cut]) == (rung_of(ladder, record) > cut)
   } by {
     ladders.first_cuts_are_passed(ladder, record)
   }
 }
 
 proof fn levels_are_differences(records: [Ratio], ladder: Ladder, level: Int) {
-  claim users_at(records, ladder, level)
+  claim users_at_level(records, ladder, level)
     == users_above(records, ladder, 2 * level - 2) - users_above(records, ladder, 2 * level)
-  claim borderline_at(records, ladder, level)
+  claim borderline_at_level(records, ladder, level)
     == users_above(records, ladder, 2 * level - 2) - users_above(records, ladder, 2 * level - 1)
 }

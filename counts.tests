@@ -31,10 +31,10 @@ fn expect_model_counts(records: [Ratio], lines: [Line]) {
   }
 }
 
-test "counts agree with the model, on either side of a chunk's end" (seed: u64) {
+test "counts agree with the model, on either side of a tile's end" (seed: u64) {
   var rng = random.new(seed)
   lines = any_lines(edit rng)
   edges = edge_records(lines.map(model_threshold))
-  size = [rng.below(100), chunk_size + rng.between(-1, 1), rng.below(3 * chunk_size)][rng.below(3)]
+  size = [rng.below(100), tile_size + rng.between(-1, 1), rng.below(3 * tile_size)][rng.below(3)]
   expect_model_counts(List.filled_by(size, _ => edges[rng.below(edges.size)]), lines)
 }

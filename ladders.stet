@@ -30,21 +30,21 @@ pub LadderError is Shown {
 }
 
 // How many lines a record matches, and whether it packs the same as a share. The standings go
-// 0, 1 borderline, 1, 2 borderline, 2 and so on, and `step` is a position in that order.
-pub type Standing { internal readonly step: u8 } where step <= 2 * max_lines
+// 0, 1 borderline, 1, 2 borderline, 2 and so on, and `rung` numbers them in that order, from zero.
+pub type Standing { internal readonly rung: u8 } where rung <= 2 * max_lines
 
 Standing is Equal
 
 // Level 0, and not borderline.
-pub fn Standing.fresh() -> Standing { Standing { step: 0 } }
+pub fn Standing.fresh() -> Standing { Standing { rung: 0 } }
 
-pub fn Standing.level(self) -> Size { (Int(@step) + 1) / 2 }
+pub fn Standing.level(self) -> Size { (Int(@rung) + 1) / 2 }
 
 // Whether only full precision can say if the user has reached this level, or just the one below.
-pub fn Standing.is_borderline(self) -> Bool { @step % 2 == 1 }
+pub fn Standing.is_borderline(self) -> Bool { @rung % 2 == 1 }
 
 // Each line has two cuts. A record that's past the first matches the line, and one that's past the
-// second has surely reached it. So the number of cuts that a record is past is its standing's step.
+// second has surely reached it. So the number of cuts that a record is past is its standing's rung.
 pub type Ladder { pub readonly size: Size, internal readonly cuts: [i16; 2 * max_lines] }
   where 1 <= size <= max_lines
   claim every cut in 1..2 * @size { @cuts[cut - 1] <= @cuts[cut] }
@@ -75,26 +75,26 @@ pub fn Ladder.new(lines: [Line]) -> Ladder fails LadderError {
 }
 
 pub fn Ladder.standing(self, record: Ratio) -> Standing {
-  claim result.step == step_of(self, record)
+  claim result.rung == rung_of(self, record)
 
-  var step: u8 = 0
-  for cut in 0..2 * @size { step += u8(Int(is_past(record, @cuts[cut]))) }
-  Standing { step }
+  var rung: u8 = 0
+  for cut in 0..2 * @size { rung += u8(Int(is_past(record, @cuts[cut]))) }
+  Standing { rung }
 }
 
 pub const block_size = 64
 
-// Returns the steps of the block of users that starts at `at`, as far as there are any. A loop that
+// Returns the rungs of the block of users that starts at `at`, as far as there are any. A loop that
 // made Standings of them wouldn't be vectorized.
-pub inline fn block_steps(records: [Ratio], ladder: Ladder, at: Size) -> [u8; block_size] {
+pub inline fn block_rungs(records: [Ratio], ladder: Ladder, at: Size) -> [u8; block_size] {
   claim every k in 0..block_size {
-    result[k] == if at + k < records.size { step_of(ladder, records[at + k]) } else { 0 }
+    result[k] == if at + k < records.size { rung_of(ladder, records[at + k]) } else { 0 }
   }
 
-  var steps = [u8(0); block_size]
+  var rungs = [u8(0); block_size]
   if at + block_size > records.size {
-    for k in 0..records.size - at { steps[k] = ladder.standing(records[at + k]).step }
-    return steps
+    for k in 0..records.size - at { rungs[k] = ladder.standing(records[at + k]).rung }
+    return rungs
   }
 
   // A vector's comparison gives -1 for true.
@@ -108,14 +108,14 @@ pub inline fn block_steps(records: [Ratio], ladder: Ladder, at: Size) -> [u8; bl
     }
   }
 
-  for k in 0..block_size { steps[k] = u8(wide[k]) }
-  steps
+  for k in 0..block_size { rungs[k] = u8(wide[k]) }
+  rungs
 }
 
-pub inline fn with_step(step: u8) -> Standing {
-  proved require step <= 2 * max_lines
+pub inline fn with_rung(rung: u8) -> Standing {
+  proved require rung <= 2 * max_lines
 
-  Standing { step }
+  Standing { rung }
 }
 
 // AVX2 does this in one instruction, but has none for unsigned numbers or for `>=`.
@@ -167,7 +167,7 @@ spec fn are_cuts_of_a_line(first: Int, second: Int) -> Bool {
   (0 <= first < 0x7c00 and second == first + 1) or (first == 0x3c00 and second == first)
 }
 
-pub spec fn step_of(ladder: Ladder, record: Ratio) -> Int {
+pub spec fn rung_of(ladder: Ladder, record: Ratio) -> Int {
   cuts_passed(ladder, record, 2 * ladder.size)
 }
 
@@ -185,7 +185,7 @@ spec fn cuts_passed(ladder: Ladder, record: Ratio, count: Int) -> Int {
 // The cuts are in order, so the ones that a record is past are the first ones.
 pub proof fn first_cuts_are_passed(ladder: Ladder, record: Ratio) {
   claim every cut in 0..2 * ladder.size {
-    is_past(record, ladder.cuts[cut]) == (cut < step_of(ladder, record))
+    is_past(record, ladder.cuts[cut]) == (cut < rung_of(ladder, record))
   }
 
   prove every count in 0..2 * ladder.size + 1 {

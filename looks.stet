@@ -4,7 +4,7 @@ must not panic
 
 import masks
 
-import ./ladders { Ladder, Standing, block_size, step_of, with_step }
+import ./ladders { Ladder, Standing, block_size, rung_of, with_rung }
 import ./ratio { Ratio }
 import ./scans { Batch }
 
@@ -33,7 +33,7 @@ pub fn look_singly(
   var count: Size = 0
   for user in from..records.size {
     // The users before this one are listed and remembered, and nothing else has changed.
-    invariant lists(records, ladder, old memory, from, user, found[..count])
+    invariant are_due_moves(records, ladder, old memory, from, user, found[..count])
     invariant remembers(records, ladder, old memory, from, user, memory)
     invariant every k in count..found.size { found[k] == (old found)[k] }
 
@@ -78,8 +78,8 @@ pub simd fn look_blocks(
     memory.prefetch(at + prefetch_distance)
 
     end = min(at + block_size, records.size)
-    steps = ladders.block_steps(records, ladder, at)
-    var unlisted = block_mask(memory, steps, at)
+    rungs = ladders.block_rungs(records, ladder, at)
+    var unlisted = block_mask(memory, rungs, at)
 
     // For the proof: the users before `next` are done, and the mask has the block's others to list.
     spec var next = at
@@ -107,7 +107,7 @@ pub simd fn look_blocks(
       }
 
       if count == found.size { return Batch { count, next: user } }
-      present = with_step(steps[user - at])
+      present = with_rung(rungs[user - at])
       found[count] = Move { user, remembered: memory[user], present }
       memory[user] = present
       count += 1
@@ -133,23 +133,23 @@ pub simd fn look_blocks(
 }
 
 // Returns a mask whose bit k is set if there's a user at + k, and they should be listed.
-inline fn block_mask(memory: [Standing], steps: [u8; block_size], at: Size) -> u64 {
-  proved require every k in 0..block_size { steps[k] <= 2 * ladders.max_lines }
+inline fn block_mask(memory: [Standing], rungs: [u8; block_size], at: Size) -> u64 {
+  proved require every k in 0..block_size { rungs[k] <= 2 * ladders.max_lines }
 
   claim every k in 0..block_size {
-    has_bit(result, k) == (at + k < memory.size and is_listed(memory[at + k], with_step(steps[k])))
+    has_bit(result, k) == (at + k < memory.size and is_listed(memory[at + k], with_rung(rungs[k])))
   }
 
   if at + block_size <= memory.size {
     block = memory[at..at + block_size]
-    low = masks.bitmask_x32(k => is_listed(block[k], with_step(steps[k])))
-    high = masks.bitmask_x32(k => is_listed(block[32 + k], with_step(steps[32 + k])))
+    low = masks.bitmask_x32(k => is_listed(block[k], with_rung(rungs[k])))
+    high = masks.bitmask_x32(k => is_listed(block[32 + k], with_rung(rungs[32 + k])))
     return u64(low) | (u64(high) << 32)
   }
 
   var mask: u64 = 0
   for k in 0..memory.size - at {
-    mask |= if is_listed(memory[at + k], with_step(steps[k])) { u64(1) << k } else { 0 }
+    mask |= if is_listed(memory[at + k], with_rung(rungs[k])) { u64(1) << k } else { 0 }
   }
 
   mask
@@ -163,12 +163,12 @@ fn is_listed(remembered: Standing, present: Standing) -> Bool {
 // Whether a look should list this user.
 pub spec fn is_due(records: [Ratio], ladder: Ladder, memory: [Standing], user: Int) -> Bool {
   0 <= user < min(records.size, memory.size)
-    and (step_of(ladder, records[user]) != memory[user].step
-      or step_of(ladder, records[user]) % 2 == 1)
+    and (rung_of(ladder, records[user]) != memory[user].rung
+      or rung_of(ladder, records[user]) % 2 == 1)
 }
 
 // Whether `moves` has an entry for each user in from..to who is due, in order, and no others.
-pub spec fn lists(
+pub spec fn are_due_moves(
   records: [Ratio],
   ladder: Ladder,
   memory: [Standing],
@@ -181,7 +181,7 @@ pub spec fn lists(
     and every move in moves {
       move.user < min(records.size, memory.size)
         and move.remembered == memory[move.user]
-        and move.present.step == step_of(ladder, records[move.user])
+        and move.present.rung == rung_of(ladder, records[move.user])
     }
 }
 
@@ -196,8 +196,8 @@ pub spec fn remembers(
   memory: [Standing],
 ) -> Bool {
   memory.size == records.size and before.size == records.size and every user in 0..records.size {
-    memory[user].step
-      == if from <= user < to { step_of(ladder, records[user]) } else { before[user].step }
+    memory[user].rung
+      == if from <= user < to { rung_of(ladder, records[user]) } else { before[user].rung }
   }
 }
 
@@ -215,7 +215,7 @@ pub spec fn is_look(
   batch.count <= found.size
     and found.size == found_before.size
     and from <= batch.next <= records.size
-    and lists(records, ladder, memory_before, from, batch.next, found[..batch.count])
+    and are_due_moves(records, ladder, memory_before, from, batch.next, found[..batch.count])
     and remembers(records, ladder, memory_before, from, batch.next, memory)
     and found[batch.count..] == found_before[batch.count..]
     and (batch.next == records.size

@@ -86,7 +86,7 @@ spec fn is_among(moves: [Move], user: Int) -> Bool {
 }
 
 // What `is_look` means to a caller, who only has the public calls.
-pub fn look_once(
+pub fn what_a_look_does(
   records: [Ratio],
   ladder: Ladder,
   edit memory: [Standing],
@@ -149,7 +149,7 @@ pub fn put_back(
       }
   }
 
-  batch = look_once(records, ladder, edit memory, from, edit found)
+  batch = what_a_look_does(records, ladder, edit memory, from, edit found)
   spec looked = copy memory
   for at, move in found[..batch.count] {
     invariant every user in 0..records.size {
@@ -175,7 +175,8 @@ proof fn who_is_listed(
   to: Int,
   moves: [Move],
 ) {
-  require 0 <= from <= to <= records.size, looks.lists(records, ladder, memory, from, to, moves)
+  require 0 <= from <= to <= records.size,
+    looks.are_due_moves(records, ladder, memory, from, to, moves)
 
   claim every user in 0..records.size {
     is_among(moves, user) == (from <= user < to and looks.is_due(records, ladder, memory, user))
@@ -239,5 +240,5 @@ pub fn no_crossing_is_missed(
     level_is_true_unless_borderline(lines, ladder, account.usage, account.limit)
   }
 
-  look_once(records, ladder, edit memory, from, edit found)
+  what_a_look_does(records, ladder, edit memory, from, edit found)
 }

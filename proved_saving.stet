@@ -203,5 +203,5 @@ pub fn no_other_ladder_hides_a_move(
   }
 
   restart(memory, saved_ladder, ladder, edit bytes, edit loaded)
-  look_once(records, ladder, edit loaded, from, edit found)
+  what_a_look_does(records, ladder, edit loaded, from, edit found)
 }

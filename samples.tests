@@ -100,7 +100,7 @@ pub fn expect_same_scans(records: [Ratio], threshold: Threshold, from: Size, roo
   var found = List.filled(4, blanks)
   expect usage_ratios.scan(records, threshold, from, edit found[0]) == batch
   expect usage_ratios.scan_pairs(records, threshold, from, edit found[1]) == batch
-  expect scans.scan_blocks(records, threshold, from, edit found[2]) == batch
-  expect scans.scan_pairs(records, threshold, from, edit found[3]) == batch
+  expect scans.finish_in_blocks(records, threshold, from, edit found[2]) == batch
+  expect scans.finish_in_pairs(records, threshold, from, edit found[3]) == batch
   for users in found { expect users == single }
 }

@@ -5,13 +5,13 @@ must not panic
 
 import crc
 
-import ./ladders { Ladder, Standing, max_lines, with_step }
+import ./ladders { Ladder, Standing, max_lines, with_rung }
 
 // The header starts with the bytes of "URM1", so that no blank file can pass for a memory.
 const mark: u32 = 0x314d_5255
-const users_at = 4
-const ladder_at = 12
-const header_size = ladder_at + 2 * max_lines
+const user_count_offset = 4
+const ladder_offset = 12
+const header_size = ladder_offset + 2 * max_lines
 const checksum_size = 4
 
 // Why saved bytes were refused. A Size is how many bytes the memory takes, and a u64 is how many
@@ -47,8 +47,11 @@ pub fn save(memory: [Standing], ladder: Ladder, edit bytes: [u8]) {
 
   end = bytes.size - checksum_size
   bytes.store_le32(0, mark)
-  bytes.store_le64(users_at, u64(memory.size))
-  for at in 0..max_lines { bytes.store_le16(ladder_at + 2 * at, line_code(ladder, at)) }
+  bytes.store_le64(user_count_offset, u64(memory.size))
+  for at in 0..max_lines {
+    bytes.store_le16(ladder_offset + 2 * at, line_code(ladder, at))
+  }
+
   save_standings(memory, edit bytes[header_size..end])
   bytes.store_le32(end, crc.crc32(0, bytes[..end]))
 }
@@ -63,7 +66,7 @@ pub fn load(bytes: [u8], ladder: Ladder, edit memory: [Standing]) fails LoadErro
     fail :damaged
   }
 
-  users = bytes.load_le64(users_at)
+  users = bytes.load_le64(user_count_offset)
   if users != memory.size { fail :wrong_user_count(users) }
   check_size(bytes, saved_size(memory.size))
   load_standings(bytes[header_size..bytes.size - checksum_size], edit memory)
@@ -90,7 +93,7 @@ fn is_for_ladder(bytes: [u8], ladder: Ladder) -> Bool {
   claim result == has_ladder(bytes, ladder)
 
   for at in 0..max_lines {
-    if bytes.load_le16(ladder_at + 2 * at) != line_code(ladder, at) { return false }
+    if bytes.load_le16(ladder_offset + 2 * at) != line_code(ladder, at) { return false }
   }
 
   true
@@ -98,7 +101,7 @@ fn is_for_ladder(bytes: [u8], ladder: Ladder) -> Bool {
 
 // Level 0 has no borderline standing, and means the same on every ladder.
 inline fn made_borderline(standing: Standing) -> Standing {
-  with_step(if standing.step == 0 { 0 } else { (standing.step - 1) | 1 })
+  with_rung(if standing.rung == 0 { 0 } else { (standing.rung - 1) | 1 })
 }
 
 fn is_intact(bytes: [u8]) -> Bool {
@@ -139,19 +142,19 @@ pub fn load_standings(bytes: [u8], edit memory: [Standing]) fails LoadError {
   pairs = memory.size / 2
   if memory.size % 2 == 1 {
     if bytes[pairs] >= 16 { fail :bad_last_byte }
-    memory[memory.size - 1] = with_step(bytes[pairs])
+    memory[memory.size - 1] = with_rung(bytes[pairs])
   }
 
   for at in 0..pairs {
-    memory[2 * at] = with_step(bytes[at] % 16)
-    memory[2 * at + 1] = with_step(bytes[at] / 16)
+    memory[2 * at] = with_rung(bytes[at] % 16)
+    memory[2 * at + 1] = with_rung(bytes[at] / 16)
   }
 }
 
-// There are 17 steps, which is one too many, so level 8 is always saved as borderline. At worst,
+// There are 17 rungs, which is one too many, so level 8 is always saved as borderline. At worst,
 // that lists a user who hasn't moved. Saving anyone who is borderline as if they weren't could hide
 // a crossing.
-inline fn half_byte(standing: Standing) -> u8 { min(standing.step, 15) }
+inline fn half_byte(standing: Standing) -> u8 { min(standing.rung, 15) }
 
 // A standing's number, as README.md gives it.
 spec fn number_of(standing: Standing) -> Int {

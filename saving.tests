@@ -71,7 +71,7 @@ test "the first user of a pair is in the low half, and an unused half is zero" {
 
 // Memories are on disk with these numbers, so they mustn't change.
 test "each standing is saved as the number that README.md gives" {
-  standings = List.filled_by(17, step => with_step(u8(step)))
+  standings = List.filled_by(17, rung => with_rung(u8(rung)))
   expect standings.map(standing => "{written(standing)}={saved_standings([standing])[0]}").join(" ")
     == "0=0 1b=1 1=2 2b=3 2=4 3b=5 3=6 4b=7 4=8 5b=9 5=10 6b=11 6=12 7b=13 7=14 8b=15 8=15"
 }
@@ -139,7 +139,7 @@ test "headerless bytes load only when they're asked for" {
 
 test "a headerless last byte loads only if saving could have written it" {
   users: Size = each(5, 6)
-  before = List.filled(users, with_step(7))
+  before = List.filled(users, with_rung(7))
   for last in 0..256 {
     var memory = copy before
     bytes = [0x21, 0x43, u8(last)]
@@ -155,7 +155,7 @@ test "a headerless last byte loads only if saving could have written it" {
 
 // Why loading into a memory of this many users fails, if it does. It then has to change nothing.
 fn refusal(bytes: [u8], users: Size) -> LoadError? {
-  before = List.filled(users, with_step(7))
+  before = List.filled(users, with_rung(7))
   var memory = copy before
   usage_ratios.load(bytes, usual_ladder(), edit memory) catch LoadError(e) {
     expect memory == before
@@ -324,7 +324,7 @@ test "loading agrees with the model, for ladders that differ in a line or not at
   var after = if rng.chance(0.2) { any_lines(edit rng) } else { copy before }
   if after.size > 1 and rng.chance(0.5) { _ = after.remove(rng.below(after.size)) }
 
-  memory = List.filled_by(rng.below(300), _ => with_step(u8(rng.below(17))))
+  memory = List.filled_by(rng.below(300), _ => with_rung(u8(rng.below(17))))
   expect_model_restart(memory, before, before)
   expect_model_restart(memory, before, after)
 }

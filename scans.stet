@@ -43,8 +43,14 @@ pub fn scan_singly(
   Batch { count, next: records.size }
 }
 
-// Reads two records at a time, and tests both with one addition.
-pub fn scan_pairs(records: [Ratio], threshold: Threshold, from: Size, edit found: [Size]) -> Batch {
+// Finishes a batch of the public `scan_pairs`, from wherever chunks.stet stopped. It reads two
+// records at a time, and tests both with one addition.
+pub fn finish_in_pairs(
+  records: [Ratio],
+  threshold: Threshold,
+  from: Size,
+  edit found: [Size],
+) -> Batch {
   require from <= records.size, found.size > 0
 
   claim same as scan_singly
@@ -99,8 +105,9 @@ pub inline fn pair_flags(pair: F16Pair, threshold: Threshold) -> u32 {
   (pair.bits() +% lack) & (first_flag | second_flag)
 }
 
-// Tests 64 records at a time with vector instructions, and then visits only those that match.
-pub simd fn scan_blocks(
+// Finishes a batch of the public `scan`, from wherever chunks.stet stopped. It tests a block of
+// records with vector instructions, and then visits only those that match.
+pub simd fn finish_in_blocks(
   records: [Ratio],
   threshold: Threshold,
   from: Size,

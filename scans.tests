@@ -20,7 +20,7 @@ test "one match is found at any place in a block, or in what's left after the bl
   for user in 0..size {
     var records = List.filled(size, Ratio.pack(1, 1)), found: [Size; 1] = [999]
     records[user] = Ratio.pack(1, 0)
-    expect scan_blocks(records, Threshold.over_limit(), 0, edit found)
+    expect finish_in_blocks(records, Threshold.over_limit(), 0, edit found)
       == Batch { count: 1, next: size }
     expect found == [user]
   }

@@ -43,7 +43,7 @@ pub fn scan(records: [Ratio], threshold: Threshold, from: Size, edit found: [Siz
   claim never allocates
   claim never frees
 
-  chunks.scan(records, threshold, from, edit found, :singly)
+  chunks.scan_chunks(records, threshold, from, edit found, :singly)
 }
 
 // Does just what `scan` does, but reads two records at a time, and tests both with one addition.
@@ -64,7 +64,7 @@ pub fn scan_pairs(records: [Ratio], threshold: Threshold, from: Size, edit found
   // The answers would be the same if it went singly. Only an odd record at the end is tested alone.
   claim Threshold.matches.calls.size <= 1
 
-  chunks.scan(records, threshold, from, edit found, :in_pairs)
+  chunks.scan_chunks(records, threshold, from, edit found, :in_pairs)
 }
 
 // Writes the users whose standing isn't the one in `memory`, or is borderline, to `found`, and
