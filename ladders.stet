@@ -43,6 +43,15 @@ pub fn Standing.level(self) -> Size { (Int(@rung) + 1) / 2 }
 // Whether only full precision can say if the user has reached this level, or just the one below.
 pub fn Standing.is_borderline(self) -> Bool { @rung % 2 == 1 }
 
+// Returns the borderline standing of the same level. Level 0 has none, and is left as it is.
+pub inline fn made_borderline(standing: Standing) -> Standing {
+  claim result.level() == standing.level() and result.is_borderline() == (standing.level() > 0)
+
+  // A level's rungs are an odd one, which is borderline, and the even one above it. This takes both
+  // to the odd one, in arithmetic that a vector can do on bytes.
+  with_rung(if standing.rung == 0 { 0 } else { (standing.rung - 1) | 1 })
+}
+
 // Each line has two cuts. A record that's past the first matches the line, and one that's past the
 // second has surely reached it. So the number of cuts that a record is past is its standing's rung.
 pub type Ladder { pub readonly size: Size, internal readonly cuts: [i16; 2 * max_lines] }
@@ -80,6 +89,16 @@ pub fn Ladder.standing(self, record: Ratio) -> Standing {
   var rung: u8 = 0
   for cut in 0..2 * @size { rung += u8(Int(is_past(record, @cuts[cut]))) }
   Standing { rung }
+}
+
+// Returns the bits of the record that a line's share packs as, or none if it's `:over_limit`. That
+// record is the one between the line's cuts, which are equal only for `:over_limit`, since nobody
+// is borderline on it.
+pub fn share_bits(ladder: Ladder, at: Size) -> u16? {
+  require at < ladder.size
+
+  (first, second) = (ladder.cuts[2 * at], ladder.cuts[2 * at + 1])
+  if first == second { none } else { u16(second) }
 }
 
 pub const block_size = 64

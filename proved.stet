@@ -8,6 +8,7 @@ import half { F16 }
 
 import ./halves { is_at_least, is_finite, is_infinity, units }
 import ./ladders { Ladder, Line, Standing, is_ladder, is_made_of }
+import ./layout
 import ./looks { Move }
 import ./ratio { Ratio, Threshold, steps_of }
 import ./saving

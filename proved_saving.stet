@@ -97,31 +97,31 @@ pub fn only_saved_bytes_load(
 ) {
   require again.size == usage_ratios.saved_size(memory.size)
 
-  claim if succeeds and saving.has_ladder(bytes, ladder) { again == bytes }
+  claim if succeeds and layout.file_names_ladder(bytes, ladder) { again == bytes }
 
   usage_ratios.load(bytes, ladder, edit memory)
   usage_ratios.save(memory, ladder, edit again)
-  proof if saving.has_ladder(bytes, ladder) { one_way_to_save(memory, ladder, again, bytes) }
+  proof if layout.file_names_ladder(bytes, ladder) { one_way_to_save(memory, ladder, again, bytes) }
 }
 
 proof fn one_way_to_save(memory: [Standing], ladder: Ladder, a: [u8], b: [u8]) {
-  require saving.is_saved(memory, ladder, a), saving.is_saved(memory, ladder, b)
+  require layout.file_holds(a, ladder, memory), layout.file_holds(b, ladder, memory)
 
   claim a == b
 
   prove a[..12] == b[..12]
 
-  one_way_to_save_standings(memory, saving.standings_in(a), saving.standings_in(b))
+  one_way_to_write_a_body(memory, layout.body_of(a), layout.body_of(b))
 }
 
-proof fn one_way_to_save_standings(memory: [Standing], a: [u8], b: [u8]) {
-  require saving.are_saved(memory, a), saving.are_saved(memory, b)
+proof fn one_way_to_write_a_body(memory: [Standing], a: [u8], b: [u8]) {
+  require layout.body_holds(a, memory), layout.body_holds(b, memory)
 
   claim a == b
 
   prove every at in 0..a.size { a[at] == b[at] } by {
-    prove saving.number_at(a, 2 * at) == saving.number_at(b, 2 * at)
-    prove saving.number_at(a, 2 * at + 1) == saving.number_at(b, 2 * at + 1)
+    prove layout.number_at(a, 2 * at) == layout.number_at(b, 2 * at)
+    prove layout.number_at(a, 2 * at + 1) == layout.number_at(b, 2 * at + 1)
   }
 }
 
@@ -148,10 +148,10 @@ pub fn no_changed_byte_loads(
 }
 
 proof fn changed_byte_breaks_the_checksum(saved: [u8], changed: [u8], at: Int) {
-  require saving.has_checksum(saved), 0 <= at < saved.size, changed.size == saved.size
+  require layout.file_has_checksum(saved), 0 <= at < saved.size, changed.size == saved.size
   require changed == saved.with_item_at(at, changed[at]), changed[at] != saved[at]
 
-  claim not saving.has_checksum(changed)
+  claim not layout.file_has_checksum(changed)
 
   end = saved.size - 4
   if at < end { crc.crc32_shows_change(0, saved[..end], at, changed[at]) }

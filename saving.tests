@@ -4,7 +4,7 @@ import random
 import sim
 import tasks
 
-import ./ladders { Line }
+import ./ladders { Line, with_rung }
 import ./looks { Move }
 import ./ratio { Ratio }
 import ./samples {
@@ -21,7 +21,7 @@ fn saved(memory: [Standing], ladder: Ladder = usual_ladder()) -> List<u8> {
 }
 
 // The bytes between the header and the checksum.
-fn saved_standings(memory: [Standing]) -> List<u8> {
+fn saved_body(memory: [Standing]) -> List<u8> {
   bytes = saved(memory)
   copy bytes[28..bytes.size - 4]
 }
@@ -64,15 +64,15 @@ test "the bytes are a mark, the number of users, the ladder, the standings and a
 }
 
 test "the first user of a pair is in the low half, and an unused half is zero" {
-  expect saved_standings(six_looked_at()) == [0x00, 0x42, 0x66]
-  expect saved_standings(six_looked_at()[..5]) == [0x00, 0x42, 0x06]
-  expect saved_standings(fresh(0)).is_empty()
+  expect saved_body(six_looked_at()) == [0x00, 0x42, 0x66]
+  expect saved_body(six_looked_at()[..5]) == [0x00, 0x42, 0x06]
+  expect saved_body(fresh(0)).is_empty()
 }
 
 // Memories are on disk with these numbers, so they mustn't change.
 test "each standing is saved as the number that README.md gives" {
   standings = List.filled_by(17, rung => with_rung(u8(rung)))
-  expect standings.map(standing => "{written(standing)}={saved_standings([standing])[0]}").join(" ")
+  expect standings.map(standing => "{written(standing)}={saved_body([standing])[0]}").join(" ")
     == "0=0 1b=1 1=2 2b=3 2=4 3b=5 3=6 4b=7 4=8 5b=9 5=10 6b=11 6=12 7b=13 7=14 8b=15 8=15"
 }
 
@@ -148,7 +148,7 @@ test "a headerless last byte loads only if saving could have written it" {
       expect memory == before
     } else {
       usage_ratios.load_headerless(bytes, edit memory)
-      expect saved_standings(memory) == bytes
+      expect saved_body(memory) == bytes
     }
   }
 }
@@ -334,7 +334,7 @@ test "all nine levels come back, and only a user at level 8 is listed again, onc
   records = List.filled_by(9, user => Ratio.pack(u64(10 * user + 5), 100))
   var memory = fresh(9)
   _ = look_once(records, ladder, edit memory)
-  expect saved_standings(memory).size == 5
+  expect saved_body(memory).size == 5
 
   memory = restarted(memory, ladder, ladder)
   expect levels(memory) == [0, 1, 2, 3, 4, 5, 6, 7, 8]

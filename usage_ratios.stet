@@ -9,6 +9,7 @@ must be proved
 import ./chunks
 import ./counts
 import ./ladders
+import ./layout
 import ./looks
 import ./ratio
 import ./saving
@@ -115,7 +116,7 @@ pub fn saved_size(users: Size) -> Size {
 pub fn save(memory: [Standing], ladder: Ladder, edit bytes: [u8]) {
   require bytes.size == saved_size(memory.size)
 
-  claim saving.is_saved(memory, ladder, bytes)
+  claim layout.file_holds(bytes, ladder, memory)
 
   claim never panics
   claim terminates
@@ -130,8 +131,12 @@ pub fn save(memory: [Standing], ladder: Ladder, edit bytes: [u8]) {
 // everyone above level 0, if `ladder` isn't the same as the saved one. It fails if the bytes are
 // damaged, and a failure leaves the memory as it was.
 pub fn load(bytes: [u8], ladder: Ladder, edit memory: [Standing]) fails LoadError {
-  claim succeeds == saving.is_loadable(bytes, memory.size)
-  claim if succeeds { saving.is_loaded(bytes, ladder, memory) } else { memory == old memory }
+  claim succeeds == layout.is_valid_file(bytes, memory.size)
+  claim if succeeds {
+    layout.is_loaded_from_file(bytes, ladder, memory)
+  } else {
+    memory == old memory
+  }
 
   claim never panics
   claim terminates
@@ -144,13 +149,13 @@ pub fn load(bytes: [u8], ladder: Ladder, edit memory: [Standing]) fails LoadErro
 // Loads bytes that were saved in the earlier layout, which has just the standings. It can't tell
 // whether they're damaged, or which ladder they're for.
 pub fn load_headerless(bytes: [u8], edit memory: [Standing]) fails LoadError {
-  claim succeeds == saving.are_standings(bytes, memory.size)
-  claim if succeeds { saving.are_loaded(bytes, memory) } else { memory == old memory }
+  claim succeeds == layout.is_valid_body(bytes, memory.size)
+  claim if succeeds { layout.is_read_from_body(bytes, memory) } else { memory == old memory }
 
   claim never panics
   claim terminates
   claim never allocates
   claim never frees
 
-  saving.load_standings(bytes, edit memory)
+  saving.load_headerless(bytes, edit memory)
 }
