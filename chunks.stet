@@ -9,7 +9,7 @@ import half { F16Pair }
 import masks
 
 import ./ratio { Ratio, Threshold }
-import ./scans { Batch, is_match, is_nth, lists, rank }
+import ./scans { Batch, is_match, matching_users }
 
 // A group is as many records as a mask has bits.
 const group_size = 32
@@ -77,8 +77,8 @@ simd fn start_batch(
 ) -> Batch {
   require from <= records.size, found.size > 0
 
-  claim result.count < found.size
-  claim lists(records, threshold, from, result.next, found, result.count)
+  claim result.count < found.size and from <= result.next <= records.size
+  claim found[..result.count] == matching_users(records, threshold, from, result.next)
   claim every k in result.count..found.size { found[k] == (old found)[k] }
   claim if reading is :in_pairs { Threshold.matches never called }
   claim terminates
@@ -86,13 +86,16 @@ simd fn start_batch(
   var count: Size = 0, at = from, stage: Stage = [0; stage_size + group_size]
   while count < found.size - 1 and at + chunk_size <= records.size {
     // The buffer has every match before `at`.
-    invariant count < found.size and lists(records, threshold, from, at, found, count)
+    invariant count < found.size and from <= at <= records.size
+    invariant found[..count] == matching_users(records, threshold, from, at)
     decreases (records.size - at) + (found.size - count)
 
     room = min(found.size - 1 - count, stage_size)
     span = stage_span(records, threshold, at, room, reading, edit stage)
     edit listed = found[count..count + span.count]
     for k in 0..span.count { listed[k] = at + stage[k] }
+    proof stage_has_matching_users(records, threshold, at, span.next, stage, span.count)
+    proof scans.matching_users_join(records, threshold, from, at, span.next)
     count += span.count
     at = span.next
   }
@@ -334,18 +337,4 @@ spec fn are_first_places(mask: u32, places: u64) -> Bool {
   every n in 0..8 {
     n >= mask.count_ones() or is_nth_bit(mask, n, place(places, n))
   }
-}
-
-// Whether the stage starts with all the matches in from..to, as offsets from `from`.
-spec fn is_staged(
-  records: [Ratio],
-  threshold: Threshold,
-  from: Int,
-  to: Int,
-  stage: Stage,
-  count: Int,
-) -> Bool {
-  0 <= count <= stage.size
-    and count == rank(records, threshold, to) - rank(records, threshold, from)
-    and every k in 0..count { is_nth(records, threshold, from, to, k, from + stage[k]) }
 }

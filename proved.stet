@@ -167,20 +167,12 @@ pub fn scan_to_the_end(records: [Ratio], threshold: Threshold, edit found: [Size
     decreases records.size - from
 
     batch = usage_ratios.scan(records, threshold, from, edit found)
-    proof matching_users_join(records, threshold, from, batch.next)
+    proof scans.matching_users_join(records, threshold, 0, from, batch.next)
     users.extend(found[..batch.count])
     from = batch.next
   }
 
   users
-}
-
-proof fn matching_users_join(records: [Ratio], threshold: Threshold, middle: Int, end: Int) {
-  require 0 <= middle <= end
-
-  claim matching_users(records, threshold, 0, end)
-    == matching_users(records, threshold, 0, middle)
-      + matching_users(records, threshold, middle, end)
 }
 
 pub data Account { usage: u64, limit: u64 }

@@ -13,7 +13,7 @@ import ./ratio { Ratio, Threshold }
 // goes on from the user `next`. It's finished when that's the number of records.
 pub data Batch { count: Size, next: Size }
 
-// Reads one record at a time, and so defines what a scan lists.
+// Reads one record at a time. The other scans are proved to be the same as this one.
 pub fn scan_singly(
   records: [Ratio],
   threshold: Threshold,
@@ -24,14 +24,15 @@ pub fn scan_singly(
 
   claim never allocates
   claim never frees
-  claim result.count <= found.size and from <= result.next <= records.size
-  claim found[..result.count] == matching_users(records, threshold, from, result.next)
-  claim result.next == records.size or (result.count == found.size and result.next > from)
   claim is_batch(records, threshold, from, old found, found, result)
+
+  // So going through the batches comes to an end.
+  claim result.next == records.size or result.next > from
 
   var count: Size = 0
   for user in from..records.size {
-    invariant count <= found.size and lists(records, threshold, from, user, found, count)
+    invariant count <= found.size
+    invariant found[..count] == matching_users(records, threshold, from, user)
 
     if threshold.matches(records[user]) {
       if count == found.size { return Batch { count, next: user } }
@@ -196,52 +197,14 @@ inline fn block_mask(records: [Ratio], threshold: Threshold, at: Size) -> u64 {
 
 // The users in from..to whose records match, in increasing order.
 pub spec fn matching_users(records: [Ratio], threshold: Threshold, from: Int, to: Int) -> [Int] {
-  range_list(from, to)
-    .filter(user => records.get(user) is some(record) and threshold.matches(record))
+  range_list(from, to).filter(user => is_match(records, threshold, user))
 }
 
 pub spec fn is_match(records: [Ratio], threshold: Threshold, user: Int) -> Bool {
   0 <= user < records.size and threshold.matches(records[user])
 }
 
-// How many users before this one match.
-pub spec fn rank(records: [Ratio], threshold: Threshold, user: Int) -> Int {
-  decreases user
-
-  if user <= 0 { return 0 }
-  rank(records, threshold, user - 1) + Int(is_match(records, threshold, user - 1))
-}
-
-// Whether `user` is match number n of those in from..to, counting from zero.
-pub spec fn is_nth(
-  records: [Ratio],
-  threshold: Threshold,
-  from: Int,
-  to: Int,
-  n: Int,
-  user: Int,
-) -> Bool {
-  from <= user < to
-    and is_match(records, threshold, user)
-    and rank(records, threshold, user) == rank(records, threshold, from) + n
-}
-
-// Whether the first `count` items of `found` are all the matches in from..to, in order.
-pub spec fn lists(
-  records: [Ratio],
-  threshold: Threshold,
-  from: Int,
-  to: Int,
-  found: [Size],
-  count: Int,
-) -> Bool {
-  0 <= count <= found.size
-    and from <= to <= records.size
-    and count == rank(records, threshold, to) - rank(records, threshold, from)
-    and every k in 0..count { is_nth(records, threshold, from, to, k, found[k]) }
-}
-
-// All that a call of a scan does, to a buffer that held `before`.
+// All that a call of a scan does, to a buffer that held `before`. Every scan is held to this.
 pub spec fn is_batch(
   records: [Ratio],
   threshold: Threshold,
@@ -250,9 +213,11 @@ pub spec fn is_batch(
   found: [Size],
   batch: Batch,
 ) -> Bool {
-  lists(records, threshold, from, batch.next, found, batch.count)
+  batch.count <= found.size
+    and found.size == before.size
+    and from <= batch.next <= records.size
+    and found[..batch.count] == matching_users(records, threshold, from, batch.next)
+    and found[batch.count..] == before[batch.count..]
     and (batch.next == records.size
       or (batch.count == found.size and is_match(records, threshold, batch.next)))
-    and found.size == before.size
-    and every k in batch.count..found.size { found[k] == before[k] }
 }

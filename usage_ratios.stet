@@ -13,7 +13,7 @@ import ./layout
 import ./looks
 import ./ratio
 import ./saving
-import ./scans { matching_users }
+import ./scans
 
 pub type Ratio = ratio.Ratio
 pub type Threshold = ratio.Threshold
@@ -34,10 +34,7 @@ pub fn scan(records: [Ratio], threshold: Threshold, from: Size, edit found: [Siz
   require from <= records.size, found.size > 0
 
   claim same as scans.scan_singly
-  claim found[..result.count] == matching_users(records, threshold, from, result.next)
-  claim found[result.count..] == (old found)[result.count..]
-  claim result.next == records.size
-    or (result.count == found.size and threshold.matches(records[result.next]))
+  claim scans.is_batch(records, threshold, from, old found, found, result)
 
   claim never panics
   claim terminates
@@ -52,10 +49,7 @@ pub fn scan_pairs(records: [Ratio], threshold: Threshold, from: Size, edit found
   require from <= records.size, found.size > 0
 
   claim same as scans.scan_singly
-  claim found[..result.count] == matching_users(records, threshold, from, result.next)
-  claim found[result.count..] == (old found)[result.count..]
-  claim result.next == records.size
-    or (result.count == found.size and threshold.matches(records[result.next]))
+  claim scans.is_batch(records, threshold, from, old found, found, result)
 
   claim never panics
   claim terminates

@@ -1,6 +1,76 @@
-// Lemmas that get from the bits of a group's mask to the users who are staged.
+// Lemmas that get from the bits of a group's mask to `matching_users`. A match's place on the stage
+// is worked out by counting bits, so on the way they count matches, by `rank`, and don't list them.
 
 part of chunks
+
+// How many users before this one match.
+spec fn rank(records: [Ratio], threshold: Threshold, user: Int) -> Int {
+  decreases user
+
+  if user <= 0 { return 0 }
+  rank(records, threshold, user - 1) + Int(is_match(records, threshold, user - 1))
+}
+
+// Whether `user` is match number n of those in from..to, counting from zero.
+spec fn is_nth(
+  records: [Ratio],
+  threshold: Threshold,
+  from: Int,
+  to: Int,
+  n: Int,
+  user: Int,
+) -> Bool {
+  from <= user < to
+    and is_match(records, threshold, user)
+    and rank(records, threshold, user) == rank(records, threshold, from) + n
+}
+
+// Whether the stage starts with all the matches in from..to, as offsets from `from`.
+spec fn is_staged(
+  records: [Ratio],
+  threshold: Threshold,
+  from: Int,
+  to: Int,
+  stage: Stage,
+  count: Int,
+) -> Bool {
+  0 <= count <= stage.size
+    and count == rank(records, threshold, to) - rank(records, threshold, from)
+    and every k in 0..count { is_nth(records, threshold, from, to, k, from + stage[k]) }
+}
+
+// This is the last step, from counting the matches to listing them.
+proof fn stage_has_matching_users(
+  records: [Ratio],
+  threshold: Threshold,
+  from: Int,
+  to: Int,
+  stage: Stage,
+  count: Int,
+) {
+  require 0 <= from <= to, is_staged(records, threshold, from, to, stage, count)
+
+  spec users = matching_users(records, threshold, from, to)
+  claim users.size == count and every k in 0..count { users[k] == from + stage[k] }
+
+  rank_is_place(records, threshold, from, to)
+}
+
+proof fn rank_is_place(records: [Ratio], threshold: Threshold, from: Int, to: Int) {
+  require 0 <= from <= to
+  decreases to - from
+
+  spec users = matching_users(records, threshold, from, to)
+  spec first = rank(records, threshold, from)
+  claim users.size == rank(records, threshold, to) - first
+  claim every user in from..to {
+    if is_match(records, threshold, user) {
+      users.get(rank(records, threshold, user) - first) == user
+    }
+  }
+
+  if from < to { rank_is_place(records, threshold, from, to - 1) }
+}
 
 proof fn one_more_bit(mask: u32, bit: Int) {
   require 0 <= bit < 32
