@@ -2,6 +2,7 @@
 
 must not panic
 
+import ./blocks { block_size }
 import ./ratio { Ratio, Threshold }
 
 pub const max_lines = 8
@@ -31,7 +32,8 @@ pub LadderError is Shown {
 
 // How many lines a record matches, and whether it packs the same as a share. The standings go
 // 0, 1 borderline, 1, 2 borderline, 2 and so on, and `rung` numbers them in that order, from zero.
-pub type Standing { internal readonly rung: u8 } where rung <= 2 * max_lines
+pub type Standing { internal readonly rung: Rung }
+pub type Rung = u8 where it <= 2 * max_lines
 
 Standing is Equal
 
@@ -101,16 +103,14 @@ pub fn share_bits(ladder: Ladder, at: Size) -> u16? {
   if first == second { none } else { u16(second) }
 }
 
-pub const block_size = 64
-
 // Returns the rungs of the block of users that starts at `at`, as far as there are any. A loop that
 // made Standings of them wouldn't be vectorized.
-pub inline fn block_rungs(records: [Ratio], ladder: Ladder, at: Size) -> [u8; block_size] {
+pub inline fn block_rungs(records: [Ratio], ladder: Ladder, at: Size) -> [Rung; block_size] {
   claim every k in 0..block_size {
     result[k] == if at + k < records.size { rung_of(ladder, records[at + k]) } else { 0 }
   }
 
-  var rungs = [u8(0); block_size]
+  var rungs: [Rung; block_size] = [0; block_size]
   if at + block_size > records.size {
     for k in 0..records.size - at { rungs[k] = ladder.standing(records[at + k]).rung }
     return rungs

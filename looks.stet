@@ -4,7 +4,8 @@ must not panic
 
 import masks
 
-import ./ladders { Ladder, Standing, block_size, rung_of, with_rung }
+import ./blocks { block_mask, block_size }
+import ./ladders { Ladder, Standing, rung_of, with_rung }
 import ./ratio { Ratio }
 import ./scans { Batch }
 
@@ -79,7 +80,8 @@ pub simd fn look_blocks(
 
     end = min(at + block_size, records.size)
     rungs = ladders.block_rungs(records, ladder, at)
-    var unlisted = block_mask(memory, rungs, at)
+    var unlisted =
+      block_mask(memory, at, (k, remembered) => is_listed(remembered, with_rung(rungs[k])))
 
     // For the proof: the users before `next` are done, and the mask has the block's others to list.
     spec var next = at
@@ -130,29 +132,6 @@ pub simd fn look_blocks(
   }
 
   Batch { count, next: records.size }
-}
-
-// Returns a mask whose bit k is set if there's a user at + k, and they should be listed.
-inline fn block_mask(memory: [Standing], rungs: [u8; block_size], at: Size) -> u64 {
-  proved require every k in 0..block_size { rungs[k] <= 2 * ladders.max_lines }
-
-  claim every k in 0..block_size {
-    has_bit(result, k) == (at + k < memory.size and is_listed(memory[at + k], with_rung(rungs[k])))
-  }
-
-  if at + block_size <= memory.size {
-    block = memory[at..at + block_size]
-    low = masks.bitmask_x32(k => is_listed(block[k], with_rung(rungs[k])))
-    high = masks.bitmask_x32(k => is_listed(block[32 + k], with_rung(rungs[32 + k])))
-    return u64(low) | (u64(high) << 32)
-  }
-
-  var mask: u64 = 0
-  for k in 0..memory.size - at {
-    mask |= if is_listed(memory[at + k], with_rung(rungs[k])) { u64(1) << k } else { 0 }
-  }
-
-  mask
 }
 
 // A borderline user can cross their line without their record changing, so they're always listed.

@@ -7,6 +7,7 @@ part proofs/scans
 import half { F16Pair }
 import masks
 
+import ./blocks { block_mask, block_size }
 import ./ratio { Ratio, Threshold }
 
 // One call's part of a scan. The call wrote `count` users to the start of its buffer, and the scan
@@ -126,8 +127,8 @@ pub simd fn finish_in_blocks(
     invariant count == scan_singly.after(at - from).count
     invariant found == scan_singly.after(at - from).found
 
-    end = min(at + 64, records.size)
-    var unlisted = block_mask(records, threshold, at)
+    end = min(at + block_size, records.size)
+    var unlisted = block_mask(records, at, (_, record) => threshold.matches(record))
 
     // For the proof: the users before `next` are done, and the mask has the block's other matches.
     spec var next = at
@@ -135,7 +136,7 @@ pub simd fn finish_in_blocks(
       invariant at <= next <= end and count <= found.size
       invariant count == scan_singly.after(next - from).count
       invariant found == scan_singly.after(next - from).found
-      invariant every k in 0..64 {
+      invariant every k in 0..block_size {
         has_bit(unlisted, k) == (next <= at + k < end and threshold.matches(records[at + k]))
       }
 
@@ -171,28 +172,6 @@ pub simd fn finish_in_blocks(
   }
 
   Batch { count, next: records.size }
-}
-
-// Returns a mask whose bit k is set if there's a user at + k, and their record matches.
-inline fn block_mask(records: [Ratio], threshold: Threshold, at: Size) -> u64 {
-  claim every k in 0..64 {
-    has_bit(result, k) == (at + k < records.size and threshold.matches(records[at + k]))
-  }
-
-  if at + 64 <= records.size {
-    // Two masks of 32 compile to fewer instructions than one of 64.
-    block = records[at..at + 64]
-    low = masks.bitmask_x32(k => threshold.matches(block[k]))
-    high = masks.bitmask_x32(k => threshold.matches(block[32 + k]))
-    return u64(low) | (u64(high) << 32)
-  }
-
-  var mask: u64 = 0
-  for k in 0..records.size - at {
-    mask |= if threshold.matches(records[at + k]) { u64(1) << k } else { 0 }
-  }
-
-  mask
 }
 
 // The users in from..to whose records match, in increasing order.
