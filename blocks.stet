@@ -1,5 +1,6 @@
-// Goes through the users a block at a time. Vector instructions make a mask of those who are wanted
-// in a block, and then only they are visited. Scans and looks both work this way.
+// Scans and looks both go a block of users at a time. Vector instructions make a mask of the users
+// to list, and then only those are visited. Each keeps its own short loop, since a shared iterator
+// over the blocks made a look that lists many users slower by a quarter or more.
 
 must not panic
 
@@ -32,4 +33,37 @@ pub inline fn block_mask<T>(
   }
 
   mask
+}
+
+// Removes the first user from the mask of the block at `at`, and returns them.
+pub inline fn take_first_user(edit mask: u64, at: Size) -> Int {
+  proved require mask != 0
+
+  claim result == at + masks.first_set_bit(old mask)
+  claim every k in 0..block_size {
+    has_bit(mask, k) == (has_bit(old mask, k) and at + k > result)
+  }
+
+  user = at + masks.first_set_bit(mask)
+  mask = masks.clear_first_set_bit(mask)
+  user
+}
+
+// Whether the mask of the block at..end has just the wanted users from `next` on.
+pub spec fn has_rest(mask: u64, at: Int, next: Int, end: Int, is_wanted: fn(Int) -> Bool) -> Bool {
+  at <= next <= end <= at + block_size and every k in 0..block_size {
+    has_bit(mask, k) == (next <= at + k < end and is_wanted(at + k))
+  }
+}
+
+// Going straight to the mask's first user, or to the block's end if it has none, passes nobody who
+// is wanted.
+pub proof fn nobody_is_passed(mask: u64, at: Int, next: Int, end: Int, is_wanted: fn(Int) -> Bool) {
+  require has_rest(mask, at, next, end, is_wanted)
+
+  spec stop = if mask == 0 { end } else { at + masks.first_set_bit(mask) }
+  claim mask == 0 or (next <= stop < end and is_wanted(stop))
+  claim every user in next..stop { not is_wanted(user) }
+
+  prove every user in next..stop { not has_bit(mask, user - at) and not is_wanted(user) }
 }

@@ -2,8 +2,6 @@
 
 must not panic
 
-import masks
-
 import ./blocks { block_mask, block_size }
 import ./ladders { Ladder, Standing, rung_of, with_rung }
 import ./ratio { Ratio }
@@ -86,22 +84,22 @@ pub simd fn look_blocks(
     // For the proof: the users before `next` are done, and the mask has the block's others to list.
     spec var next = at
     while unlisted != 0 {
-      invariant at <= next <= end and count <= found.size
+      invariant count <= found.size
       invariant count == look_singly.after(next - from).count
       invariant found == look_singly.after(next - from).found
       invariant memory == look_singly.after(next - from).memory
-      invariant every k in 0..block_size {
-        has_bit(unlisted, k) == (next <= at + k and is_due(records, ladder, memory, at + k))
-      }
+      invariant blocks.has_rest(unlisted, at, next, end, i => is_due(records, ladder, memory, i))
 
-      user = at + masks.first_set_bit(unlisted)
+      proof blocks.nobody_is_passed(
+        unlisted,
+        at,
+        next,
+        end,
+        i => is_due(records, ladder, memory, i),
+      )
+      user = blocks.take_first_user(edit unlisted, at)
 
       // The single look passes over the users in between, and lists none of them.
-      prove next <= user < end and is_due(records, ladder, memory, user)
-      prove every i in next..user {
-        not has_bit(unlisted, i - at) and not is_due(records, ladder, memory, i)
-      }
-
       prove every i in next..user + 1 {
         count == look_singly.after(i - from).count
           and found == look_singly.after(i - from).found
@@ -113,15 +111,11 @@ pub simd fn look_blocks(
       found[count] = Move { user, remembered: memory[user], present }
       memory[user] = present
       count += 1
-      unlisted = masks.clear_first_set_bit(unlisted)
       spec next = user + 1
     }
 
     // The single look lists nobody in the rest of the block either.
-    prove every i in next..end {
-      not has_bit(unlisted, i - at) and not is_due(records, ladder, memory, i)
-    }
-
+    proof blocks.nobody_is_passed(unlisted, at, next, end, i => is_due(records, ladder, memory, i))
     prove every i in next..end + 1 {
       count == look_singly.after(i - from).count
         and found == look_singly.after(i - from).found

@@ -5,7 +5,6 @@ must not panic
 part proofs/scans
 
 import half { F16Pair }
-import masks
 
 import ./blocks { block_mask, block_size }
 import ./ratio { Ratio, Threshold }
@@ -133,21 +132,15 @@ pub simd fn finish_in_blocks(
     // For the proof: the users before `next` are done, and the mask has the block's other matches.
     spec var next = at
     while unlisted != 0 {
-      invariant at <= next <= end and count <= found.size
+      invariant count <= found.size
       invariant count == scan_singly.after(next - from).count
       invariant found == scan_singly.after(next - from).found
-      invariant every k in 0..block_size {
-        has_bit(unlisted, k) == (next <= at + k < end and threshold.matches(records[at + k]))
-      }
+      invariant blocks.has_rest(unlisted, at, next, end, i => is_match(records, threshold, i))
 
-      user = at + masks.first_set_bit(unlisted)
+      proof blocks.nobody_is_passed(unlisted, at, next, end, i => is_match(records, threshold, i))
+      user = blocks.take_first_user(edit unlisted, at)
 
       // The single scan passes over the users in between, and lists none of them.
-      prove next <= user < end and threshold.matches(records[user])
-      prove every i in next..user {
-        not has_bit(unlisted, i - at) and not threshold.matches(records[i])
-      }
-
       prove every i in next..user + 1 {
         count == scan_singly.after(i - from).count and found == scan_singly.after(i - from).found
       }
@@ -155,15 +148,11 @@ pub simd fn finish_in_blocks(
       if count == found.size { return Batch { count, next: user } }
       found[count] = user
       count += 1
-      unlisted = masks.clear_first_set_bit(unlisted)
       spec next = user + 1
     }
 
     // The single scan lists nobody in the rest of the block either.
-    prove every i in next..end {
-      not has_bit(unlisted, i - at) and not threshold.matches(records[i])
-    }
-
+    proof blocks.nobody_is_passed(unlisted, at, next, end, i => is_match(records, threshold, i))
     prove every i in next..end + 1 {
       count == scan_singly.after(i - from).count and found == scan_singly.after(i - from).found
     }
