@@ -2,6 +2,8 @@
 
 must not panic
 
+part proofs/counts
+
 import ./ladders { Ladder, is_past, max_lines, rung_of }
 import ./ratio { Ratio }
 
@@ -107,23 +109,4 @@ pub spec fn borderline_at_level(records: [Ratio], ladder: Ladder, level: Int) ->
 pub spec fn is_count(records: [Ratio], ladder: Ladder, level: Int, counted: LevelCount) -> Bool {
   counted.users == users_at_level(records, ladder, level)
     and counted.borderline == borderline_at_level(records, ladder, level)
-}
-
-proof fn past_is_above(records: [Ratio], ladder: Ladder, cut: Int) {
-  require 0 <= cut < 2 * ladder.size
-
-  claim users_past(records, ladder.cuts[cut]) == users_above(records, ladder, cut)
-
-  prove every record in records {
-    is_past(record, ladder.cuts[cut]) == (rung_of(ladder, record) > cut)
-  } by {
-    ladders.first_cuts_are_passed(ladder, record)
-  }
-}
-
-proof fn levels_are_differences(records: [Ratio], ladder: Ladder, level: Int) {
-  claim users_at_level(records, ladder, level)
-    == users_above(records, ladder, 2 * level - 2) - users_above(records, ladder, 2 * level)
-  claim borderline_at_level(records, ladder, level)
-    == users_above(records, ladder, 2 * level - 2) - users_above(records, ladder, 2 * level - 1)
 }

@@ -2,6 +2,8 @@
 
 must not panic
 
+part proofs/ladders
+
 import ./blocks { block_size }
 import ./ratio { Ratio, Threshold }
 
@@ -199,17 +201,4 @@ spec fn cuts_passed(ladder: Ladder, record: Ratio, count: Int) -> Int {
 
   if count == 0 { return 0 }
   cuts_passed(ladder, record, count - 1) + Int(is_past(record, ladder.cuts[count - 1]))
-}
-
-// The cuts are in order, so the ones that a record is past are the first ones.
-pub proof fn first_cuts_are_passed(ladder: Ladder, record: Ratio) {
-  claim every cut in 0..2 * ladder.size {
-    is_past(record, ladder.cuts[cut]) == (cut < rung_of(ladder, record))
-  }
-
-  prove every count in 0..2 * ladder.size + 1 {
-    every cut in 0..count {
-      is_past(record, ladder.cuts[cut]) == (cut < cuts_passed(ladder, record, count))
-    }
-  }
 }

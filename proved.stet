@@ -1,7 +1,21 @@
-// Rules about several calls, in terms of a user's full-precision numbers. This file is only here
-// for its proofs, and the package's users can't import it.
+// What the package promises about several calls, in terms of a user's full-precision numbers. This
+// file and its parts are only here for their proofs, and the package's users can't import them.
+// A promise is a function's claims. What follows those is its proof, whose lemmas are in proofs/.
+//
+// NOTES.md's rules come first in each file:
+//   1, 2  packed_float_is_never_below, here
+//   3     list_everyone_over and list_everyone_near, here
+//   4     `same as scans.scan_singly`, on both scans in usage_ratios.stet
+//   5     `never allocates` and `never frees`, on each call in usage_ratios.stet
+//   6     no_crossing_is_missed and a_fresh_entry_is_level_zero, in proved_ladders.stet, and
+//         no_restart_hides_a_crossing, in proved_saving.stet
+//   7     put_back, in proved_ladders.stet
+//   8     restart, in proved_saving.stet
+//   9     no_changed_byte_loads, in proved_saving.stet, and both loads in usage_ratios.stet
+//   10    no_other_ladder_hides_a_move, in proved_saving.stet
 
 part proved_ladders, proved_saving
+part proofs/packing, proofs/crossings, proofs/restarts
 
 import crc
 import half { F16 }
@@ -15,8 +29,16 @@ import ./saving
 import ./scans { Batch, matching_users }
 import ./usage_ratios
 
-// The claims on `Ratio.pack` measure a record with ratio.stet's own constants. These measure the
-// float that a caller reads back, by what std says that it's worth.
+pub data Account { usage: u64, limit: u64 }
+
+// Whether a user has used part / whole of their limit. Zero usage is none of it, even of zero.
+pub spec fn has_reached(usage: Int, limit: Int, part: Int, whole: Int) -> Bool {
+  if usage == 0 { part == 0 } else { usage * whole >= part * limit }
+}
+
+// Rules 1 and 2: a packed ratio is never below the true one, and zero usage packs as zero. The
+// claims on `Ratio.pack` measure a record with ratio.stet's own constants. These measure the float
+// that a caller reads back, by what std says that it's worth.
 pub proof fn packed_float_is_never_below(usage: u64, limit: u64) {
   spec packed = Ratio.pack(usage, limit).to_f16()
   claim is_at_least(packed, usage, limit)
@@ -30,6 +52,63 @@ pub proof fn packed_float_is_never_below(usage: u64, limit: u64) {
   prove ratio.with_bits(0x7bff).covers(usage, limit) == (usage <= limit * 65_504)
 }
 
+// Rule 3, from full precision to the finished list: it has everyone who is over, and nobody else.
+pub fn list_everyone_over(accounts: [Account], edit found: [Size]) -> List<Size> {
+  require found.size > 0
+
+  claim every user, account in accounts { result.has(user) == (account.usage > account.limit) }
+
+  records = accounts.map(account => Ratio.pack(account.usage, account.limit))
+  scan_to_the_end(records, Threshold.over_limit(), edit found)
+}
+
+// Rule 3, for a share of the limit: the finished list misses nobody who has reached it.
+pub fn list_everyone_near(
+  accounts: [Account],
+  part: u64,
+  whole: u64,
+  edit found: [Size],
+) -> List<Size> {
+  require whole > 0, found.size > 0
+
+  claim every user, account in accounts {
+    if has_reached(account.usage, account.limit, part, whole) { result.has(user) }
+  }
+
+  records = accounts.map(account => Ratio.pack(account.usage, account.limit))
+  threshold = Threshold.at_least(part, whole)
+  prove every user, account in accounts {
+    if has_reached(account.usage, account.limit, part, whole) { threshold.matches(records[user]) }
+  } by {
+    who_a_share_matches(account.usage, account.limit, part, whole)
+  }
+
+  scan_to_the_end(records, threshold, edit found)
+}
+
+// The rest are README.md's further promises about packing and scans.
+
+// Goes through the batches as a caller does. That ends, and lists each matching user once, in
+// order.
+pub fn scan_to_the_end(records: [Ratio], threshold: Threshold, edit found: [Size]) -> List<Size> {
+  require found.size > 0
+
+  claim terminates
+  claim result == matching_users(records, threshold, 0, records.size)
+
+  var users = List<Size>(), from: Size = 0
+  while from < records.size {
+    decreases records.size - from
+
+    batch = usage_ratios.scan(records, threshold, from, edit found)
+    proof scans.matching_users_join(records, threshold, 0, from, batch.next)
+    users.extend(found[..batch.count])
+    from = batch.next
+  }
+
+  users
+}
+
 pub proof fn packed_float_is_the_smallest(usage: u64, limit: u64, other: F16) {
   require is_finite(other), is_at_least(other, usage, limit)
 
@@ -40,38 +119,12 @@ pub proof fn packed_float_is_the_smallest(usage: u64, limit: u64, other: F16) {
   record_is_its_float(ratio.with_bits(other.bits()))
 }
 
-// ratio.stet reads a record's bits just as std does.
-proof fn record_is_its_float(record: Ratio) {
-  spec float = record.to_f16()
-  claim is_infinity(float) == (record.bits() == 0x7c00) by bits
-  claim (float.to_f32() > 1.0) == record.is_over()
-  claim if record.bits() < 0x7c00 { is_finite(float) and units(float) == steps_of(record.bits()) }
-
-  if record.bits() < 0x7c00 { steps_are_units(record.bits()) }
-}
-
-proof fn steps_are_units(bits: u16) {
-  require bits < 0x7c00
-
-  claim halves.finite_values[bits] == steps_of(bits)
-}
-
 pub proof fn over_limit_is_exact(usage: u64, limit: u64) {
   claim Threshold.over_limit().matches(Ratio.pack(usage, limit)) == (usage > limit)
 }
 
-pub proof fn nobody_near_is_missed(usage: u64, limit: u64, part: u64, whole: u64) {
-  require whole > 0, usage > 0 or limit > 0
-
-  claim if usage * whole >= part * limit {
-    Threshold.at_least(part, whole).matches(Ratio.pack(usage, limit))
-  }
-
-  // The user's record covers the share, and the threshold is the smallest record that does.
-  if usage * whole >= part * limit { prove Ratio.pack(usage, limit).covers(part, whole) }
-}
-
-// Exactly who is matched, for every user and every share.
+// Exactly who is matched, for every user and every share. So a share of zero matches everyone, and
+// no other matches zero usage, which alone packs as zero.
 pub proof fn who_a_share_matches(usage: u64, limit: u64, part: u64, whole: u64) {
   require whole > 0
 
@@ -80,16 +133,11 @@ pub proof fn who_a_share_matches(usage: u64, limit: u64, part: u64, whole: u64) 
     == (has_reached(usage, limit, part, whole) or record == Ratio.pack(part, whole))
 
   if has_reached(usage, limit, part, whole) {
-    if usage > 0 { nobody_near_is_missed(usage, limit, part, whole) }
+    if usage > 0 { reaching_a_share_matches_it(usage, limit, part, whole) }
   } else if usage > 0 {
     // The share's record covers this user too, so theirs is no higher.
     prove Ratio.pack(part, whole).covers(usage, limit)
   }
-}
-
-// Whether a user has used part / whole of their limit. Zero usage is none of it, even of zero.
-pub spec fn has_reached(usage: Int, limit: Int, part: Int, whole: Int) -> Bool {
-  if usage == 0 { part == 0 } else { usage * whole >= part * limit }
 }
 
 // A user who is matched has used more than 99.9% of the share, if that's in the F16s' normal range.
@@ -139,74 +187,4 @@ pub proof fn a_huge_share_matches_just_infinity(usage: u64, limit: u64, part: u6
   packed_float_is_never_below(usage, limit)
   record_is_its_float(Ratio.pack(usage, limit))
   record_is_its_float(Ratio.pack(part, whole))
-}
-
-pub proof fn a_share_of_zero_matches_everyone(record: Ratio, whole: u64) {
-  require whole > 0
-
-  claim Threshold.at_least(0, whole).matches(record)
-}
-
-// This includes the user whose limit is zero too.
-pub proof fn no_other_share_matches_zero_usage(limit: u64, part: u64, whole: u64) {
-  require whole > 0, part > 0
-
-  claim not Threshold.at_least(part, whole).matches(Ratio.pack(0, limit))
-}
-
-// Goes through the batches as a caller does. That ends, and lists each matching user once, in
-// order.
-pub fn scan_to_the_end(records: [Ratio], threshold: Threshold, edit found: [Size]) -> List<Size> {
-  require found.size > 0
-
-  claim terminates
-  claim result == matching_users(records, threshold, 0, records.size)
-
-  var users = List<Size>(), from: Size = 0
-  while from < records.size {
-    decreases records.size - from
-
-    batch = usage_ratios.scan(records, threshold, from, edit found)
-    proof scans.matching_users_join(records, threshold, 0, from, batch.next)
-    users.extend(found[..batch.count])
-    from = batch.next
-  }
-
-  users
-}
-
-pub data Account { usage: u64, limit: u64 }
-
-// From full precision to the finished list: it has everyone who is over, and nobody else.
-pub fn list_everyone_over(accounts: [Account], edit found: [Size]) -> List<Size> {
-  require found.size > 0
-
-  claim every user, account in accounts { result.has(user) == (account.usage > account.limit) }
-
-  records = accounts.map(account => Ratio.pack(account.usage, account.limit))
-  scan_to_the_end(records, Threshold.over_limit(), edit found)
-}
-
-// The same for a share of the limit: the finished list misses nobody who has reached it.
-pub fn list_everyone_near(
-  accounts: [Account],
-  part: u64,
-  whole: u64,
-  edit found: [Size],
-) -> List<Size> {
-  require whole > 0, found.size > 0
-
-  claim every user, account in accounts {
-    if has_reached(account.usage, account.limit, part, whole) { result.has(user) }
-  }
-
-  records = accounts.map(account => Ratio.pack(account.usage, account.limit))
-  threshold = Threshold.at_least(part, whole)
-  prove every user, account in accounts {
-    if has_reached(account.usage, account.limit, part, whole) { threshold.matches(records[user]) }
-  } by {
-    who_a_share_matches(account.usage, account.limit, part, whole)
-  }
-
-  scan_to_the_end(records, threshold, edit found)
 }
