@@ -1,31 +1,26 @@
 // Times saving and loading a memory of ten million users. It logs the best time of 30.
-import usage_ratios { Ladder, Ratio, Standing }
+import usage_ratios { Ladder }
 
-const user_count = 10_000_000
+import /harness/harness {
+  Stopwatch, check, fresh_memory, repeating_records, user_count, usual_lines,
+}
 
 fn main() {
-  ladder = Ladder.new([:share(80, 100), :share(90, 100), :over_limit])
-  memory = List.filled_by(user_count, user => ladder.standing(Ratio.pack(u64(user % 1000), 1000)))
-  var bytes = List.filled(usage_ratios.saved_size(user_count), u8(0))
-  var loaded = List.filled(user_count, Standing.fresh())
-  var best_save = 1h, best_load = 1h, best_change = 1h
+  ladder = Ladder.new(usual_lines)
+  memory = repeating_records(1000, 1000).map(record => ladder.standing(record))
+  var bytes = List.filled(usage_ratios.saved_size(user_count), u8(0)), loaded = fresh_memory()
+  var saving = Stopwatch {}, loading = Stopwatch {}, changing = Stopwatch {}
   for _ in 0..30 {
-    start = Clock.monotonic()
-    usage_ratios.save(memory, ladder, edit bytes)
-    saved_at = Clock.monotonic()
-    usage_ratios.load(bytes, ladder, edit loaded)
-    best_load = min(best_load, Clock.monotonic() - saved_at)
-    best_save = min(best_save, saved_at - start)
+    saving.time(() => usage_ratios.save(memory, ladder, edit bytes))
+    loading.time(() => usage_ratios.load(bytes, ladder, edit loaded))
   }
 
-  if loaded != memory { panic("the memory didn't come back") }
+  check(loaded == memory, "the loaded memory")
 
   other = Ladder.new([:over_limit])
   for _ in 0..30 {
-    start = Clock.monotonic()
-    usage_ratios.load(bytes, other, edit loaded)
-    best_change = min(best_change, Clock.monotonic() - start)
+    changing.time(() => usage_ratios.load(bytes, other, edit loaded))
   }
 
-  Log.line("saving: {best_save}, loading: {best_load}, with another ladder: {best_change}")
+  Log.line("saving: {saving.best}, loading: {loading.best}, with another ladder: {changing.best}")
 }

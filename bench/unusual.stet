@@ -3,29 +3,25 @@
 import random
 import usage_ratios { Batch, Ratio, Threshold }
 
+import /harness/harness { Stopwatch, each_batch }
+
 data Case { users: Size, over_per_mille: Int, room: Size }
 
 const records_per_run = 4_000_000
 
-fn best_time(case: Case, scan_from: fn(Size, edit [Size]) -> Batch) -> Duration {
-  var found = List<Size>.filled(case.room, 0), best = 1h, listed = 0
+fn time_case(case: Case, scan_from: fn(Size, edit [Size]) -> Batch) -> Duration {
+  var found = List<Size>.filled(case.room, 0), watch = Stopwatch {}, listed = 0
   repeats = records_per_run / case.users
   for _ in 0..7 {
-    start = Clock.monotonic()
-    for _ in 0..repeats {
-      var from: Size = 0
-      while from < case.users {
-        batch = scan_from(from, edit found)
-        listed += batch.count
-        from = batch.next
+    watch.time(() => {
+      for _ in 0..repeats {
+        each_batch(case.users, edit found, scan_from, users => { listed += users.size })
       }
-    }
-
-    best = min(best, Clock.monotonic() - start)
+    })
   }
 
   Console.print("{listed} listed")
-  best
+  watch.best
 }
 
 fn main() {
@@ -55,11 +51,11 @@ fn main() {
   for (users, over_per_mille, room) in cases {
     case = Case { users, over_per_mille, room }
     records = List.filled_by(users, _ => Ratio.pack(u64(rng.below(1000) + over_per_mille), 999))
-    scan = best_time(case, (from, edit found) => {
+    scan = time_case(case, (from, edit found) => {
       usage_ratios.scan(records, Threshold.over_limit(), from, edit found)
     })
 
-    pairs = best_time(case, (from, edit found) => {
+    pairs = time_case(case, (from, edit found) => {
       usage_ratios.scan_pairs(records, Threshold.over_limit(), from, edit found)
     })
 

@@ -1,27 +1,21 @@
-// Looks at ten million users and counts them, with the compiled vector code. User n has used n
-// modulo 1,000 of a limit of 1,000, so each answer is known without packing anything.
+// Checks looks and counts on ten million users, with the compiled vector code. First it checks
+// every move, standing and count, where the answers are known without packing anything. Then it
+// checks README.md's numbers for users who sit on a line, and for lines just below them.
 import usage_ratios { Ladder, LevelCount, Line, Move, Ratio, Standing }
 
-const user_count = 10_000_000
+import /harness/harness {
+  check, fresh_memory, look_at_everyone, repeating_records, user_count, usual_lines,
+}
 
 fn all_moves(records: [Ratio], ladder: Ladder, edit memory: [Standing]) -> List<Move> {
-  var moves = List<Move>(), found = [Move {}; 1024], from: Size = 0
-  while from < records.size {
-    batch = usage_ratios.look(records, ladder, edit memory, from, edit found)
-    moves.extend(found[..batch.count])
-    from = batch.next
-  }
-
+  var moves = List<Move>()
+  _ = look_at_everyone(records, ladder, edit memory, listed => moves.extend(listed))
   moves
 }
 
 fn is_right(standing: Standing, usage: Int) -> Bool {
   standing.level() == Int(usage >= 800) + Int(usage >= 900)
     and standing.is_borderline() == (usage == 800 or usage == 900)
-}
-
-fn check(is_true: Bool, what: Str) {
-  if not is_true { panic("wrong: {what}") }
 }
 
 fn check_moves(moves: [Move], count: Int, is_wanted: fn(Move) -> Bool) {
@@ -32,38 +26,11 @@ fn check_moves(moves: [Move], count: Int, is_wanted: fn(Move) -> Bool) {
   }
 }
 
-// README.md warns that these users are listed by every look, unless the lines are just below them.
-fn check_users_on_lines(records: [Ratio], on: [Line], below: [Line], is_on: fn(Size) -> Bool) {
-  for (lines, again) in [(on, 2_000_000), (below, 0)] {
-    ladder = Ladder.new(lines)
-    var memory = List.filled(user_count, Standing.fresh())
-    for count in [2_000_000, again] {
-      moves = all_moves(records, ladder, edit memory)
-      check(moves.size == count and moves.all(move => is_on(move.user)), "the users on a line")
-    }
-  }
-}
-
-fn check_small_limits_and_capped_usage() {
-  check_users_on_lines(
-    List.filled_by(user_count, user => Ratio.pack(u64(user % 10), 10)),
-    [:share(80, 100), :share(90, 100), :over_limit],
-    [:share(799, 1000), :share(899, 1000), :over_limit],
-    user => user % 10 >= 8,
-  )
-
-  check_users_on_lines(
-    List.filled_by(user_count, user => Ratio.pack(if user % 5 == 0 { 1000 } else { 500 }, 1000)),
-    [:share(100, 100)],
-    [:share(999, 1000)],
-    user => user % 5 == 0,
-  )
-}
-
-fn main() {
-  ladder = Ladder.new([:share(80, 100), :share(90, 100), :over_limit])
-  records = List.filled_by(user_count, user => Ratio.pack(u64(user % 1000), 1000))
-  var memory = List.filled(user_count, Standing.fresh())
+// User n has used n modulo 1,000 of a limit of 1,000.
+fn check_known_answers() {
+  ladder = Ladder.new(usual_lines)
+  records = repeating_records(1000, 1000)
+  var memory = fresh_memory()
 
   check_moves(all_moves(records, ladder, edit memory), 2_000_000, move => {
     move.user % 1000 >= 800 and move.remembered == Standing.fresh()
@@ -80,6 +47,37 @@ fn main() {
   check(counts[1] == LevelCount { users: 1_000_000, borderline: 10_000 }, "level 1's count")
   check(counts[2] == LevelCount { users: 1_000_000, borderline: 10_000 }, "level 2's count")
   check(counts[3..].all(level => level == LevelCount { users: 0, borderline: 0 }), "a high count")
+}
 
+// These users are listed by every look, unless the lines are just below them.
+fn check_users_on_lines(records: [Ratio], on: [Line], below: [Line], is_on: fn(Size) -> Bool) {
+  for (lines, again) in [(on, 2_000_000), (below, 0)] {
+    ladder = Ladder.new(lines)
+    var memory = fresh_memory()
+    for count in [2_000_000, again] {
+      moves = all_moves(records, ladder, edit memory)
+      check(moves.size == count and moves.all(move => is_on(move.user)), "the users on a line")
+    }
+  }
+}
+
+fn check_small_limits_and_capped_usage() {
+  check_users_on_lines(
+    repeating_records(10, 10),
+    usual_lines,
+    [:share(799, 1000), :share(899, 1000), :over_limit],
+    user => user % 10 >= 8,
+  )
+
+  check_users_on_lines(
+    List.filled_by(user_count, user => Ratio.pack(if user % 5 == 0 { 1000 } else { 500 }, 1000)),
+    [:share(100, 100)],
+    [:share(999, 1000)],
+    user => user % 5 == 0,
+  )
+}
+
+fn main() {
+  check_known_answers()
   check_small_limits_and_capped_usage()
 }
