@@ -85,8 +85,9 @@ simd fn start_batch(
 
   var count: Size = 0, at = from, stage: Stage = [0; stage_size + group_size]
   while count < found.size - 1 and at + chunk_size <= records.size {
-    // The buffer has every match before `at`.
     invariant count < found.size and from <= at <= records.size
+
+    // The buffer has every match before `at`.
     invariant found[..count] == matching_users(records, threshold, from, at)
     decreases (records.size - at) + (found.size - count)
 

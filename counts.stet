@@ -30,8 +30,6 @@ pub fn count(records: [Ratio], ladder: Ladder) -> Counts {
         == users_above(records, ladder, 2 * level - 2) - users_above(records, ladder, 2 * level)
       and borderline_at_level(records, ladder, level)
         == users_above(records, ladder, 2 * level - 2) - users_above(records, ladder, 2 * level - 1)
-  } by {
-    levels_are_differences(records, ladder, level)
   }
 
   var counts = [LevelCount { users: 0, borderline: 0 }; max_lines + 1]

@@ -33,8 +33,8 @@ pub fn look_singly(
   for user in from..records.size {
     // The users before this one are listed and remembered, and nothing else has changed.
     invariant are_due_moves(records, ladder, old memory, from, user, found[..count])
-    invariant remembers(records, ladder, old memory, from, user, memory)
-    invariant every k in count..found.size { found[k] == (old found)[k] }
+      and remembers(records, ladder, old memory, from, user, memory)
+      and every k in count..found.size { found[k] == (old found)[k] }
 
     present = ladder.standing(records[user])
     if is_listed(memory[user], present) {

@@ -17,6 +17,4 @@ pub proof fn nobody_is_passed(mask: u64, at: Int, next: Int, end: Int, is_wanted
   spec stop = if mask == 0 { end } else { at + masks.first_set_bit(mask) }
   claim mask == 0 or (next <= stop < end and is_wanted(stop))
   claim every user in next..stop { not is_wanted(user) }
-
-  prove every user in next..stop { not has_bit(mask, user - at) and not is_wanted(user) }
 }

@@ -1,4 +1,4 @@
-// Lemmas that get from the records past each cut to the users at each level.
+// A lemma that gets from the records past a cut to the users above a rung.
 
 part of counts
 
@@ -12,11 +12,4 @@ proof fn past_is_above(records: [Ratio], ladder: Ladder, cut: Int) {
   } by {
     ladders.first_cuts_are_passed(ladder, record)
   }
-}
-
-proof fn levels_are_differences(records: [Ratio], ladder: Ladder, level: Int) {
-  claim users_at_level(records, ladder, level)
-    == users_above(records, ladder, 2 * level - 2) - users_above(records, ladder, 2 * level)
-  claim borderline_at_level(records, ladder, level)
-    == users_above(records, ladder, 2 * level - 2) - users_above(records, ladder, 2 * level - 1)
 }

@@ -33,8 +33,6 @@ proof fn one_way_to_save(memory: [Standing], ladder: Ladder, a: [u8], b: [u8]) {
 
   claim a == b
 
-  prove a[..12] == b[..12]
-
   one_way_to_write_a_body(memory, layout.body_of(a), layout.body_of(b))
 }
 
