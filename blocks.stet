@@ -36,17 +36,3 @@ pub inline fn block_mask<T>(
 
   mask
 }
-
-// Removes the first user from the mask of the block at `at`, and returns them.
-pub inline fn take_first_user(edit mask: u64, at: Size) -> Int {
-  proved require mask != 0
-
-  claim result == at + masks.first_set_bit(old mask)
-  claim every k in 0..block_size {
-    has_bit(mask, k) == (has_bit(old mask, k) and at + k > result)
-  }
-
-  user = at + masks.first_set_bit(mask)
-  mask = masks.clear_first_set_bit(mask)
-  user
-}

@@ -2,6 +2,8 @@
 
 must not panic
 
+import masks
+
 import ./blocks { block_mask, block_size }
 import ./ladders { Ladder, Standing, rung_of, with_rung }
 import ./ratio { Ratio }
@@ -97,7 +99,7 @@ pub simd fn look_blocks(
         end,
         i => is_due(records, ladder, memory, i),
       )
-      user = blocks.take_first_user(edit unlisted, at)
+      user = at + masks.first_set_bit(unlisted)
 
       // The single look passes over the users in between, and lists none of them.
       prove every i in next..user + 1 {
@@ -111,6 +113,7 @@ pub simd fn look_blocks(
       found[count] = Move { user, remembered: memory[user], present }
       memory[user] = present
       count += 1
+      unlisted = masks.clear_first_set_bit(unlisted)
       spec next = user + 1
     }
 

@@ -5,6 +5,7 @@ must not panic
 part proofs/scans
 
 import half { F16Pair }
+import masks
 
 import ./blocks { block_mask, block_size }
 import ./ratio { Ratio, Threshold }
@@ -140,7 +141,7 @@ pub simd fn finish_in_blocks(
       invariant blocks.has_rest(unlisted, at, next, end, i => is_match(records, threshold, i))
 
       proof blocks.nobody_is_passed(unlisted, at, next, end, i => is_match(records, threshold, i))
-      user = blocks.take_first_user(edit unlisted, at)
+      user = at + masks.first_set_bit(unlisted)
 
       // The single scan passes over the users in between, and lists none of them.
       prove every i in next..user + 1 {
@@ -150,6 +151,7 @@ pub simd fn finish_in_blocks(
       if count == found.size { return Batch { count, next: user } }
       found[count] = user
       count += 1
+      unlisted = masks.clear_first_set_bit(unlisted)
       spec next = user + 1
     }
 
