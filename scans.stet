@@ -32,8 +32,6 @@ pub fn scan_singly(
 
   var count: Size = 0
   for user in from..records.size {
-    invariant count <= found.size
-
     // The buffer has every match before this user.
     invariant found[..count] == matching_users(records, threshold, from, user)
 
